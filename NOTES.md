@@ -1,0 +1,16 @@
+# Notes
+
+## Open questions about the spec
+- **How does a severity become penalty points?** The spec doesn't say. Here a flaw's severity is its points, whatever its length, and it counts in full against every piece that holds a centimeter of it. A mill that scores long flaws by the meter has its table report them a meter at a time.
+- **Is a grade's limit for a piece, or for each 100 m?** Here it's for a piece, whatever its length.
+- **What is a good cut?** The spec gives no prices, and without them there's no choosing between a lower grade and a strip of waste. So a grade may have a price, and one that has none is worth three quarters of the grade before it.
+- **How soon is "before the knife"?** The server only knows the distance that it was last told. So the table says how much notice the cutter needs (the lead), which has to cover the network's delay too.
+- **Should a roll outlive its connection?** The spec doesn't ask for it, so nothing is saved.
+
+## Rules that must always hold
+1. A cut is never ordered at a point that has already passed the knife.
+2. Pieces and waste add up to the roll's length, to the centimeter, with no gap and no overlap.
+3. No piece has a grade whose length or flaw limits it breaks, even if a flaw is reported late.
+4. No piece is ticketed as waste, or at a cheaper grade, when it qualifies for a better one.
+5. A cut is never ordered in cloth that the table hasn't seen, and an order is never taken back.
+6. One table's lines never change another table's roll.
