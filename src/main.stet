@@ -1,0 +1,28 @@
+// server --listen HOST:PORT
+//
+// Tells a wool mill's cutter where to cut, from what its inspection table sees. Each connection is
+// one table, and README.md has the protocol.
+
+import cli
+import net
+import tasks
+import server/listener
+import ./talk
+
+data Options is cli.Cli {
+  listen: net.Address,  // where inspection tables connect
+}
+
+// The exit code is 2 for a bad option, and 1 for any other failure.
+fn main() {
+  Options { listen: address } = cli.read<Options>("server")
+  has_listened = listener.serve(
+    address.host,
+    address.port,
+    talk.options,
+    port => Console.line("listening on {address.line_with_port(port)}"),
+    connection => talk.handle_connection(edit connection),
+    talk.send_goodbye,
+  )
+  if not has_listened { tasks.quit(1) }
+}

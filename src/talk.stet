@@ -1,0 +1,43 @@
+// Handles one table's connection: it reads each line, runs it, and sends the answer.
+import net
+import tasks
+import server/listener
+import ./protocol { Command, max_line_size, parse_command }
+import ./session { Session }
+
+pub const options: listener.Options = listener.Options {
+  shutdown_timeout: 4s,
+  files_per_connection: 0,
+  limits: tasks.Limits { cpu: :per_slice(10s), memory: 1 << 20 },
+}
+
+pub fn handle_connection(edit connection: listener.Connection) {
+  var session = Session()
+  loop {
+    connection.mark_idle()  // A shutdown doesn't wait for a connection that is between requests.
+    line = connection.read_line(max_line_size)
+
+    // A bad line closes the connection. It may have been a flaw, and grades given without it would
+    // be wrong.
+    command = parse_command(line) else return connection.send("bye bad_line\n")
+    connection.send(answer(edit session, command))
+  }
+}
+
+fn answer(edit session: Session, command: Command) -> Text {
+  session.run(command) catch refusal { return "refused {refusal.name}\n" }
+  "ok\n"
+}
+
+// The listener calls this whenever a connection ends, unless handle_connection returned normally.
+pub fn send_goodbye(socket: net.Conn, reason: listener.EndReason) {
+  why = match reason {
+    :full => "full"
+    :idle => "idle"
+    :draining => "shutting_down"
+    :too_long => "bad_line"
+    :stopped(_) | :closed | :aborted => return
+  }
+
+  _ = Net.write(socket, "bye {why}\n")
+}
