@@ -1,0 +1,92 @@
+// A roll's flaws and tickets. Whoever chooses the cuts, the lengths and the grades come from here.
+import ./cloth { Flaw, Position, penalty }
+import ./grades { Grade, best_grade, is_best, is_deserved }
+
+// A stretch between two cuts. It's waste if it has no grade.
+pub data Ticket { number: Int, from: Position, to: Position, points: Int, grade: Grade? }
+  where from < to
+
+pub data Totals { pieces: Int, waste: Int }
+
+pub type Ledger {
+  pub readonly grades: List<Grade>,
+  pub readonly flaws: List<Flaw> = [],
+  pub readonly tickets: List<Ticket> = [],
+  pub readonly ticketed_to: Position = 0,
+}
+  // The tickets cover the cloth up to `ticketed_to`, in order, with no gap and no overlap.
+  claim @ticketed_to == start_of(@tickets, @tickets.size)
+  claim every i, ticket in @tickets {
+    ticket.number == i + 1 and ticket.from == start_of(@tickets, i)
+  }
+  claim @tickets.sum(ticket => ticket.to - ticket.from) == @ticketed_to
+
+  // Every ticket is right for all the flaws that have been reported, whenever that was.
+  claim every ticket in @tickets { is_right(ticket, @grades, @flaws) }
+
+spec fn start_of(tickets: [Ticket], i: Int) -> Int {
+  if 0 < i <= tickets.size { tickets[i - 1].to } else { 0 }
+}
+
+pub spec fn is_right(ticket: Ticket, grades: [Grade], flaws: [Flaw]) -> Bool {
+  ticket.points == penalty(flaws, ticket.from, ticket.to)
+    and is_deserved(ticket.grade, grades, ticket.to - ticket.from, ticket.points)
+    and is_best(ticket.grade, grades, ticket.to - ticket.from, ticket.points)
+}
+
+pub fn Ledger.new(take grades: List<Grade>) -> Ledger { Ledger { grades } }
+
+// Issues the ticket for the cloth from the last ticket up to `to`.
+pub fn Ledger.issue(edit self, to: Position) -> Ticket {
+  proved require to > @ticketed_to
+  claim result.from == old @ticketed_to and result.to == to and @ticketed_to == to
+  claim @tickets == old @tickets + [result]
+
+  from = @ticketed_to
+  points = @flaws.sum(flaw => if flaw.touches(from, to) { Int(flaw.severity) } else { 0 })
+  grade = best_grade(@grades, to - from, points)
+  ticket = Ticket { number: @tickets.size + 1, from, to, points, grade }
+  @tickets.push(ticket)
+  @ticketed_to = to
+  ticket
+}
+
+// Records a flaw. If it comes so late that its cloth already has tickets, this corrects those and
+// returns them.
+pub fn Ledger.add_flaw(edit self, flaw: Flaw) -> List<Ticket> {
+  claim @flaws == old @flaws + [flaw]
+
+  // No cut moves, and every ticket that changes is returned.
+  claim @tickets.size == (old @tickets).size
+  claim every i, ticket in @tickets {
+    ticket.to == (old @tickets)[i].to and (ticket == (old @tickets)[i] or result.has(ticket))
+  }
+
+  claim every ticket in result { @tickets.has(ticket) }
+
+  @flaws.push(flaw)
+  for edit ticket in @tickets {
+    if flaw.touches(ticket.from, ticket.to) {
+      ticket.points += flaw.severity
+      ticket.grade = best_grade(@grades, ticket.to - ticket.from, ticket.points)
+    }
+  }
+
+  @tickets.filter(ticket => flaw.touches(ticket.from, ticket.to))
+}
+
+pub fn Ledger.totals(self) -> Totals {
+  claim result.pieces + result.waste == @ticketed_to
+  claim result.waste
+    == @tickets.sum(ticket => if ticket.grade is none { ticket.to - ticket.from } else { 0 })
+
+  var pieces = 0, waste = 0
+  for i, ticket in @tickets {
+    invariant pieces + waste == start_of(@tickets, i)
+
+    length = ticket.to - ticket.from
+    if ticket.grade is none { waste += length } else { pieces += length }
+  }
+
+  Totals { pieces, waste }
+}

@@ -1,0 +1,35 @@
+const first = Grade { name: "A", shortest: 300, longest: 600, max_points: 4, price: 100 }
+const second = Grade { name: "B", shortest: 100, longest: 600, max_points: 10, price: 75 }
+
+fn describe(ticket: Ticket) -> Text {
+  "{ticket.number}: {ticket.from}-{ticket.to} {ticket.grade?.name else "waste"} {ticket.points}"
+}
+
+test "a flaw that ends or starts at a cut counts on one side only" {
+  var ledger = Ledger([first, second])
+  expect ledger.add_flaw(Flaw { from: 400, to: 420, severity: 11 }) == []
+  expect describe(ledger.issue(400)) == "1: 0-400 A 0"
+  expect describe(ledger.issue(420)) == "2: 400-420 waste 11"
+  expect describe(ledger.issue(620)) == "3: 420-620 B 0"
+  expect ledger.totals() == Totals { pieces: 600, waste: 20 }
+}
+
+test "a flaw that's cut in two counts in full on both sides" {
+  var ledger = Ledger([first, second])
+  _ = ledger.add_flaw(Flaw { from: 399, to: 401, severity: 3 })
+  _ = ledger.add_flaw(Flaw { from: 10, to: 11, severity: 2 })
+  expect describe(ledger.issue(400)) == "1: 0-400 B 5"
+  expect describe(ledger.issue(800)) == "2: 400-800 A 3"
+}
+
+test "a late flaw corrects the tickets that it touches, and counts against the next" {
+  var ledger = Ledger([first, second])
+  for to in [400, 800, 1200] { _ = ledger.issue(to) }
+
+  corrected = ledger.add_flaw(Flaw { from: 400, to: 1201, severity: 6 })
+  expect corrected.map(describe) == ["2: 400-800 B 6", "3: 800-1200 B 6"]
+  expect ledger.add_flaw(Flaw { from: 799, to: 800, severity: 5 }).map(describe)
+    == ["2: 400-800 waste 11"]
+  expect describe(ledger.issue(1600)) == "4: 1200-1600 B 6"
+  expect ledger.totals() == Totals { pieces: 1200, waste: 400 }
+}
