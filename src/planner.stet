@@ -1,0 +1,151 @@
+// Chooses cuts for the cloth between the knife and the table.
+//
+// A plan's loss is what it gives up against selling all of the cloth at the top price. The planner
+// finds the plan that loses least, to the centimeter, by working back from the table. It assumes
+// that the cloth beyond the table is clean, and it's asked again each time the cloth moves.
+import ./cloth { Flaw, Length, Position, max_roll_length }
+import ./grades { Grade }
+
+pub data View {
+  last_cut: Position,  // where the stretch that's under the knife began
+  earliest: Position,  // the first place where the knife can still cut
+  table: Position,     // how far the table has seen
+  is_end: Bool,        // whether the roll ends at `table`
+} where last_cut < earliest <= table
+
+// Returns the cuts that lose least. If several plans do, it's the one whose cuts come latest, which
+// keeps pieces long and waste in one strip.
+pub fn plan_cuts(grades: [Grade], flaws: [Flaw], view: View) -> List<Position> {
+  claim every cut in result { view.earliest <= cut < view.table }
+  claim every i in 1..result.size { result[i - 1] < result[i] }
+
+  window = Window(flaws, view)
+  var outlets = outlets_for(grades, view.table)
+
+  // The best way to go on from a cut at each place, starting with `earliest`.
+  var rest = List.filled(view.table - view.earliest + 1, Choice { end: view.table, loss: 0 })
+  for from in reverse view.earliest..view.table {
+    rest[from - view.earliest] = best_choice(edit outlets, window, rest, from)
+  }
+
+  var cuts = List<Position>(), next = best_choice(edit outlets, window, rest, view.last_cut).end
+  for at in view.earliest..view.table {
+    if at == next {
+      cuts.push(at)
+      next = rest[at - view.earliest].end
+    }
+  }
+
+  cuts
+}
+
+// Where a stretch ends, and the least that it and all the cloth after it can lose.
+data Choice { end: Int, loss: Int }
+
+fn better(a: Choice, b: Choice) -> Choice {
+  if a.loss < b.loss or (a.loss == b.loss and a.end > b.end) { a } else { b }
+}
+
+// Each call's `from` has to be before the last call's.
+fn best_choice(edit outlets: [Outlet], window: Window, rest: [Choice], from: Position) -> Choice {
+  var best = Choice { end: window.view.table, loss: Int.max_value() }  // Waste always beats this.
+  for edit outlet in outlets {
+    if outlet.best_closed(window, rest, from) is some(choice) { best = better(best, choice) }
+    if outlet.left_open(window, from) is some(choice) { best = better(best, choice) }
+  }
+
+  best
+}
+
+// The flaws as running totals, which give any stretch's points in one subtraction.
+type Window {
+  view: View,
+  begun: List<Int>,  // the points of the flaws that begin before each place from `earliest` on
+  ended: List<Int>,  // the points of those that have ended by there
+}
+
+fn Window.new(flaws: [Flaw], view: View) -> Window {
+  size = view.table - view.earliest + 1
+  var begun = List.filled(size, 0), ended = List.filled(size, 0)
+  for flaw in flaws {
+    if not flaw.touches(view.last_cut, view.table) { continue }
+    begun[max(flaw.from + 1 - view.earliest, 0)] += flaw.severity
+    if flaw.to <= view.table { ended[max(flaw.to - view.earliest, 0)] += flaw.severity }
+  }
+
+  for i in 1..size {
+    begun[i] += begun[i - 1]
+    ended[i] += ended[i - 1]
+  }
+
+  Window { view, begun, ended }
+}
+
+// A stretch starts either at the last cut or where the knife can still cut.
+fn Window.points(self, from: Int, to: Int) -> Int {
+  behind = if from == @view.last_cut { 0 } else { @ended[from - @view.earliest] }
+  @begun[to - @view.earliest] - behind
+}
+
+// What a stretch can become: a piece of one grade, or waste.
+//
+// As a stretch's start moves back, so does the range of ends that the limits allow. So the best end
+// is a sliding minimum, and a whole plan takes time in proportion to the window's length.
+type Outlet {
+  shortest: Length,
+  longest: Length,
+  max_points: Int,
+  loss_per_cm: Int,
+  next_end: Int,                  // the farthest end that hasn't been in range yet
+  ends: Deque<Choice> = Deque(),  // those that may yet be the best, farthest and best first
+}
+
+fn outlets_for(grades: [Grade], table: Position) -> List<Outlet> {
+  top_price = grades.map(grade => Int(grade.price)).max() else 1
+  var outlets = grades.map(grade => Outlet {
+    shortest: grade.shortest,
+    longest: grade.longest,
+    max_points: grade.max_points,
+    loss_per_cm: top_price - grade.price,
+    next_end: table,
+  })
+
+  outlets.push(Outlet {
+    shortest: 1,
+    longest: max_roll_length,
+    max_points: Int.max_value(),
+    loss_per_cm: top_price,
+    next_end: table,
+  })
+
+  outlets
+}
+
+fn Outlet.has_room(self, window: Window, from: Int, to: Int) -> Bool {
+  to - from <= @longest and window.points(from, to) <= @max_points
+}
+
+// Returns the best end in sight for a stretch that starts at `from`.
+fn Outlet.best_closed(edit self, window: Window, rest: [Choice], from: Position) -> Choice? {
+  earliest = window.view.earliest
+  while @next_end >= max(from + @shortest, earliest) {
+    // This counts the stretch's loss from position 0, so that it holds for any start.
+    loss = @loss_per_cm * @next_end + rest[@next_end - earliest].loss
+    while @ends.last() is some(other) and other.loss > loss { @ends.pop_back() }
+    @ends.push_back(Choice { end: @next_end, loss })
+    @next_end -= 1
+  }
+
+  while @ends.first() is some(far) and not @has_room(window, from, far.end) { @ends.pop_front() }
+  best = try @ends.first()
+  Choice { end: best.end, loss: best.loss - @loss_per_cm * from }
+}
+
+// Returns the choice of letting a stretch run on past the table. It has to reach the shortest
+// length in the end, so it's charged for that now. Otherwise a cheap grade would always look better
+// than scrapping a short start.
+fn Outlet.left_open(self, window: Window, from: Position) -> Choice? {
+  View { table, is_end, .. } = window.view
+  if is_end or not @has_room(window, from, table) { return none }
+  Choice { end: table, loss: @loss_per_cm * max(table - from, @shortest) }
+}

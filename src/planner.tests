@@ -1,0 +1,102 @@
+import random
+
+const first = Grade { name: "A", shortest: 300, longest: 600, max_points: 4, price: 100 }
+const second = Grade { name: "B", shortest: 200, longest: 600, max_points: 10, price: 75 }
+
+// Plans for a stretch that began at 0, with 2 m in sight.
+fn plan_at(table: Position, flaws: [Flaw]) -> List<Position> {
+  plan_cuts([first, second], flaws, View {
+    last_cut: 0,
+    earliest: table - 200,
+    table,
+    is_end: false,
+  })
+}
+
+test "clean cloth is cut at the longest length" {
+  expect plan_at(600, []) == []
+  expect plan_at(601, []) == [600]
+}
+
+test "a flaw that the grade allows is kept" {
+  expect plan_at(500, [Flaw { from: 400, to: 410, severity: 4 }]) == []
+}
+
+test "a piece ends early, so that the next one takes the flaw that would be too many" {
+  flaws = [Flaw { from: 50, to: 51, severity: 3 }, Flaw { from: 400, to: 410, severity: 3 }]
+  expect plan_at(500, flaws) == [400]
+}
+
+test "a flaw that no grade allows is cut out, and no more cloth with it" {
+  expect plan_at(500, [Flaw { from: 400, to: 410, severity: 11 }]) == [400, 410]
+}
+
+test "a short flaw is cut out to save a grade, and a long one is kept at the lower grade" {
+  expect plan_at(500, [Flaw { from: 400, to: 410, severity: 6 }]) == [400, 410]
+  expect plan_at(500, [Flaw { from: 400, to: 490, severity: 6 }]) == [400]
+}
+
+test "a short start is scrapped only if that loses less than a whole piece at a lower grade" {
+  expect plan_at(201, [Flaw { from: 30, to: 40, severity: 6 }]) == [40]
+  expect plan_at(201, [Flaw { from: 50, to: 60, severity: 6 }]) == [200]
+}
+
+test "at the roll's end, a piece is shortened so that the rest isn't waste" {
+  expect plan_cuts([first], [], View { last_cut: 0, earliest: 350, table: 700, is_end: true })
+    == [400]
+}
+
+// The slow model tries every set of cuts, and shares no code with the planner.
+
+fn model_loss(grades: [Grade], flaws: [Flaw], from: Int, to: Int, may_grow: Bool) -> Int {
+  centimeters = List.filled_by(to - from, i => from + i)
+  var points = 0, top = 1
+  for flaw in flaws {
+    if centimeters.any(cm => flaw.from <= cm < flaw.to) { points += flaw.severity }
+  }
+
+  for grade in grades { top = max(top, grade.price) }
+  var least = top * (to - from)
+  for grade in grades {
+    length = if may_grow { max(to - from, grade.shortest) } else { to - from }
+    if grade.shortest <= length <= grade.longest and points <= grade.max_points {
+      least = min(least, (top - grade.price) * length)
+    }
+  }
+
+  least
+}
+
+// Returns the least loss from `from` on, and the ends of its stretches, as late as they can be.
+fn model_plan(grades: [Grade], flaws: [Flaw], view: View, from: Int) -> (Int, List<Int>) {
+  var best = (model_loss(grades, flaws, from, view.table, not view.is_end), List<Int>())
+  for cut in reverse max(from + 1, view.earliest)..view.table {
+    (later_loss, later_cuts) = model_plan(grades, flaws, view, cut)
+    loss = model_loss(grades, flaws, from, cut, false) + later_loss
+    if loss < best.0 { best = (loss, [cut] + later_cuts) }
+  }
+
+  best
+}
+
+test "the plan is the best of all possible plans" {
+  var rng = random.new(1)
+  for _ in 0..1500 {
+    grades = List.filled_by(rng.below(4), _ => {
+      shortest = 1 + rng.below(7)
+      longest = shortest + rng.below(5)
+      Grade { name: "G", shortest, longest, max_points: rng.below(6), price: 1 + rng.below(6) }
+    })
+
+    flaws = List.filled_by(rng.below(7), _ => {
+      from = rng.below(20)
+      Flaw { from, to: from + 1 + rng.below(4), severity: rng.below(6) }
+    })
+
+    last_cut = rng.below(4)
+    earliest = last_cut + 1 + rng.below(6)
+    view = View { last_cut, earliest, table: earliest + rng.below(10), is_end: rng.below(2) == 0 }
+    expect plan_cuts(grades, flaws, view).map(cut => Int(cut))
+      == model_plan(grades, flaws, view, last_cut).1
+  }
+}
