@@ -1,0 +1,85 @@
+// A roll on its way from the table to the knife. This decides when a planned cut is ordered.
+import ./cloth { Flaw, Position }
+import ./grades { Grade }
+import ./ledger { Ledger, Ticket, Totals }
+import ./planner { View, plan_cuts }
+
+pub type Span = Int where 1 <= it <= 5000
+
+pub data Machine {
+  gap: Span,   // the cloth between the table and the knife
+  lead: Span,  // the notice that the cutter needs
+  step: Span,  // the farthest that the cloth should move between two reports
+} where lead + step <= gap
+
+// Whether a cut is in cloth that the table has seen, and far enough from the knife to be made.
+pub spec fn can_cut(machine: Machine, traveled: Int, cut: Int) -> Bool {
+  knife = traveled - machine.gap
+  cut - knife >= machine.lead and cut < traveled
+}
+
+pub type Roll {
+  pub readonly machine: Machine,
+  pub readonly ledger: Ledger,
+  pub readonly traveled: Position = 0,
+}
+  claim @ledger.ticketed_to <= @traveled
+
+pub fn Roll.new(machine: Machine, take grades: List<Grade>) -> Roll {
+  Roll { machine, ledger: Ledger(grades) }
+}
+
+// Returns the tickets that the flaw came too late for, corrected.
+pub fn Roll.add_flaw(edit self, flaw: Flaw) -> List<Ticket> { @ledger.add_flaw(flaw) }
+
+// Moves the cloth on, and orders the cuts that can't wait for the next report. The others are left
+// open, since more flaws may come into view. It returns the ticket that ends at each cut.
+pub fn Roll.advance(edit self, traveled: Position) -> List<Ticket> {
+  proved require traveled >= @traveled
+  claim @traveled == traveled
+  claim every ticket in result { can_cut(@machine, traveled, ticket.to) }
+  claim @ledger.tickets == old @ledger.tickets + result
+
+  @traveled = traveled
+  @cut_before(@earliest_cut() + @machine.step, is_end: false)
+}
+
+pub data Closing {
+  cuts: List<Ticket>,  // the tickets that end at a cut
+  last: Ticket?,       // the one that ends with the roll, unless the roll has no cloth
+  totals: Totals,
+}
+
+// Orders all the remaining cuts, now that the roll's end has reached the table.
+pub fn Roll.finish(edit self, length: Position) -> Closing {
+  proved require length >= @traveled
+  claim every ticket in result.cuts { can_cut(@machine, length, ticket.to) }
+  claim @ledger.tickets
+    == old @ledger.tickets + result.cuts + if result.last is some(last) { [last] } else { [] }
+  claim @ledger.ticketed_to == length
+  claim result.totals.pieces + result.totals.waste == length
+
+  @traveled = length
+  cuts = @cut_before(length, is_end: true)
+  last: Ticket? = if @ledger.ticketed_to < length { @ledger.issue(length) } else { none }
+  Closing { cuts, last, totals: @ledger.totals() }
+}
+
+fn Roll.earliest_cut(self) -> Int { @traveled - @machine.gap + @machine.lead }
+
+fn Roll.cut_before(edit self, limit: Int, is_end: Bool) -> List<Ticket> {
+  claim every ticket in result { can_cut(@machine, @traveled, ticket.to) }
+  claim @ledger.tickets == old @ledger.tickets + result
+
+  last_cut = @ledger.ticketed_to
+  if last_cut == @traveled { return [] }
+  view = View { last_cut, earliest: max(@earliest_cut(), last_cut + 1), table: @traveled, is_end }
+
+  var tickets = List<Ticket>()
+  for cut in plan_cuts(@ledger.grades, @ledger.flaws, view) {
+    if cut >= limit { break }
+    tickets.push(@ledger.issue(cut))
+  }
+
+  tickets
+}

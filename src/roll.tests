@@ -1,0 +1,111 @@
+import random
+
+const first = Grade { name: "A", shortest: 3000, longest: 6000, max_points: 8, price: 100 }
+const second = Grade { name: "B", shortest: 1500, longest: 6000, max_points: 20, price: 75 }
+const usual = Machine { gap: 500, lead: 50, step: 25 }
+
+fn describe(ticket: Ticket) -> Text {
+  "{ticket.from}-{ticket.to} {ticket.grade?.name else "waste"}"
+}
+
+// Runs a whole roll past the table. Each flaw is reported as its start comes into view.
+fn run_roll(machine: Machine, grades: [Grade], flaws: [Flaw], length: Position) -> List<Ticket> {
+  var roll = Roll(machine, copy grades), tickets = List<Ticket>()
+  loop {
+    next = min(roll.traveled + machine.step, length)
+    for flaw in flaws {
+      if roll.traveled <= flaw.from < next { expect roll.add_flaw(flaw) == [] }
+    }
+
+    if next == length { break }
+    tickets.append(roll.advance(next))
+  }
+
+  closing = roll.finish(length)
+  tickets.extend(closing.cuts)
+  if closing.last is some(last) { tickets.push(last) }
+  tickets
+}
+
+test "a cut is ordered at the last report that still gives the cutter its notice" {
+  var roll = Roll(usual, [first, second])
+  expect roll.advance(6425) == []
+  var slow = copy roll
+  expect roll.advance(6450).map(describe) == ["0-6000 A"]
+  expect slow.advance(6426).map(describe) == ["0-6000 A"]
+  expect slow.advance(6426) == []
+}
+
+test "a cut that the cloth has jumped past isn't ordered, and the piece gets no grade" {
+  var roll = Roll(usual, [first, second])
+  expect roll.advance(6425) == []
+  expect roll.advance(6451).map(describe) == ["0-6001 waste"]
+}
+
+test "a roll with no cloth has no tickets, and one that's too short is waste" {
+  expect run_roll(usual, [first], [], 0) == []
+  expect run_roll(usual, [first], [], 1).map(describe) == ["0-1 waste"]
+}
+
+test "a flaw that's longer than the gap is cut out as one strip" {
+  flaws = [Flaw { from: 4000, to: 11_000, severity: 99 }]
+  expect run_roll(usual, [first, second], flaws, 15_000).map(describe)
+    == ["0-4000 A", "4000-11000 waste", "11000-15000 A"]
+}
+
+test "a flaw beyond the table isn't acted on, and one beyond the roll's end counts for nothing" {
+  var roll = Roll(usual, [first, second])
+  _ = roll.add_flaw(Flaw { from: 6500, to: 6600, severity: 99 })
+  expect roll.advance(6450).map(describe) == ["0-6000 A"]
+  expect roll.finish(6500).last?.points == 0
+}
+
+test "on clean cloth no cut is missed, whatever the machine" {
+  var rng = random.new(2)
+  for _ in 0..300 {
+    lead = 1 + rng.below(9)
+    step = 1 + rng.below(30)
+    machine = Machine { gap: lead + step + rng.below(30), lead, step }
+    size = 1 + rng.below(40)
+    length = rng.below(400)
+
+    tickets = run_roll(machine, [Grade { ..first, shortest: size, longest: size }], [], length)
+    expect tickets.count(ticket => ticket.grade is not none) == length / size
+  }
+}
+
+fn worth(tickets: [Ticket]) -> Int {
+  tickets.sum(ticket => (ticket.to - ticket.from) * (ticket.grade?.price else 0))
+}
+
+// A flaw every 8 m or so, of which one in twelve is a hole that no grade allows.
+fn mill_flaws(edit rng: random.Rng, length: Position) -> List<Flaw> {
+  List.filled_by(length / 800, _ => {
+    from = rng.below(length - 50)
+    severity = if rng.below(12) == 0 { 99 } else { 1 + rng.below(4) }
+    Flaw { from, to: from + 1 + rng.below(50), severity }
+  })
+}
+
+test "with 5 m in sight, a mill's rolls earn nearly what hindsight would, and far more than fixed cuts" {
+  var rng = random.new(3), earned = 0, with_hindsight = 0, with_fixed_cuts = 0
+  length = 30_000
+  for _ in 0..10 {
+    flaws = mill_flaws(edit rng, length)
+    earned += worth(run_roll(usual, [first, second], flaws, length))
+
+    whole = View { last_cut: 0, earliest: 1, table: length, is_end: true }
+    with_hindsight += worth_of_cuts(flaws, plan_cuts([first, second], flaws, whole) + [length])
+    with_fixed_cuts += worth_of_cuts(flaws, List.filled_by(10, i => 3000 * (i + 1)))
+  }
+
+  expect with_hindsight * 90 <= earned * 100 <= with_hindsight * 100
+  expect earned * 100 >= with_fixed_cuts * 115
+}
+
+fn worth_of_cuts(flaws: [Flaw], cuts: [Position]) -> Int {
+  var ledger = Ledger([first, second])
+  for flaw in flaws { _ = ledger.add_flaw(flaw) }
+  for cut in cuts { _ = ledger.issue(cut) }
+  worth(ledger.tickets)
+}
