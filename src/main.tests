@@ -10,6 +10,59 @@ fn send(connection: Str, text: Str) -> Text {
   write_bytes(connection, text, 1s).bytes().utf8_lossy()
 }
 
+const setup = "grade A 3000 6000 8\ngrade B 1500 6000 20\nroll 500 50 200\n"
+
+test "a roll's flaws are kept, passed on to the next piece and cut out" with scenarios {
+  with_server(() => {
+    expect send("a", setup) == "ok\nok\nok\n"
+    expect send("a", "flaw 1200 10 4\nflaw 2500 5 4\nflaw 4100 20 2\nat 4200\n") == "ok\n".repeat(4)
+    expect send("a", "at 4400\n") == "cut 4100\nticket 1 0 4100 A 8\nok\n"
+    expect send("a", "flaw 7500 30 99\nat 7800\n")
+      == "ok\ncut 7500\nticket 2 4100 7500 A 2\ncut 7530\nticket 3 7500 7530 waste 99\nok\n"
+    expect send("a", "end 9500\n") == "ticket 4 7530 9500 B 0\ntotal 9470 30\nok\n"
+  })
+}
+
+test "a flaw that's reported after its piece was cut corrects the ticket" with scenarios {
+  with_server(() => {
+    expect send("a", "{setup}at 6300\n") == "ok\nok\nok\ncut 6000\nticket 1 0 6000 A 0\nok\n"
+    expect send("a", "flaw 100 1 9\n") == "regrade 1 0 6000 B 9\nok\n"
+    expect send("a", "flaw 5999 2 12\n") == "regrade 1 0 6000 waste 21\nok\n"
+    expect send("a", "end 8000\n") == "ticket 2 6000 8000 B 12\ntotal 2000 6000\nok\n"
+  })
+}
+
+test "a command that's out of turn is refused, and the roll goes on" with scenarios {
+  with_server(() => {
+    expect send("a", "at 1\nflaw 1 1 1\nend 1\n") == "refused no_roll\n".repeat(3)
+    expect send("a", "roll 500 50 200\n") == "refused no_grades\n"
+    expect send("a", "{setup}at 4000\nat 4000\n") == "ok\n".repeat(5)
+    expect send("a", setup) == "refused roll_running\n".repeat(3)
+    expect send("a", "at 3999\nend 3999\n") == "refused moved_back\n".repeat(2)
+    expect send("a", "end 4000\n") == "ticket 1 0 4000 A 0\ntotal 4000 0\nok\n"
+  })
+}
+
+test "the next roll starts afresh, with grades of its own" with scenarios {
+  with_server(() => {
+    _ = send("a", "{setup}flaw 10 1 5\nend 4000\n")
+    expect send("a", "roll 500 50 200\n") == "refused no_grades\n"
+    expect send("a", "grade C 100 100 0\ngrade C 250 250 0\nroll 500 50 200\nend 360\n")
+      == "ok\nok\nok\ncut 250\nticket 1 0 250 C 0\ncut 350\nticket 2 250 350 C 0\n"
+        + "ticket 3 350 360 waste 0\ntotal 350 10\nok\n"
+  })
+}
+
+test "a price decides between a strip and a lower grade" with scenarios {
+  rest = "roll 1000 50 200\nflaw 400 20 6\nend 800\n"
+  with_server(() => {
+    expect send("a", "grade A 300 600 4 100\ngrade B 300 600 9 99\n{rest}")
+      .ends_with("total 800 0\nok\n")
+    expect send("a", "grade A 300 600 4 100\ngrade B 300 600 9 50\n{rest}")
+      .ends_with("total 780 20\nok\n")
+  })
+}
+
 test "each table may give sixteen grades" with scenarios {
   with_server(() => {
     expect send("a", "grade A 300 600 4\r\n".repeat(16)) == "ok\n".repeat(16)

@@ -1,6 +1,8 @@
 // The lines that a table sends and receives. README.md describes each one.
-import ./cloth { Length, Points }
+import ./cloth { Flaw, Length, Points, Position }
 import ./grades { Price }
+import ./ledger { Ticket }
+import ./roll { Closing, Machine, Span }
 
 pub const max_line_size = 256
 
@@ -17,10 +19,24 @@ pub data GradeLine {
   price: Price?,
 } where shortest <= longest
 
-pub type Command = grade(GradeLine)
+pub type Command = grade(GradeLine) | roll(Machine) | flaw(Flaw) | at(Position) | end(Position)
 
-// Why a well-formed command changed nothing.
-pub type Refusal = too_many_grades
+pub type Answer =
+  | done
+  | cuts(List<Ticket>)      // a cut at the end of each ticket
+  | regrades(List<Ticket>)  // corrections to tickets that were already issued
+  | closed(Closing)
+
+// Why a well-formed command changed nothing. After a flaw has been turned away the roll can't go
+// on, since its grades would be wrong.
+pub table Refusal | ends_connection: Bool {
+  too_many_grades | false
+  no_grades       | false
+  no_roll         | false
+  roll_running    | false
+  moved_back      | false
+  too_many_flaws  | true
+}
 
 // Returns none if the line isn't a command, or has a number that's out of range.
 pub fn parse_command(line: [u8]) -> Command? {
@@ -29,6 +45,10 @@ pub fn parse_command(line: [u8]) -> Command? {
       :grade(try parse_grade(name, shortest, longest, points, none))
     ["grade", name, shortest, longest, points, price] =>
       :grade(try parse_grade(name, shortest, longest, points, try Price.of(try number(price))))
+    ["roll", gap, lead, step] => :roll(try parse_machine(gap, lead, step))
+    ["flaw", from, length, severity] => :flaw(try parse_flaw(from, length, severity))
+    ["at", traveled] => :at(try Position.of(try number(traveled)))
+    ["end", length] => :end(try Position.of(try number(length)))
     else => none
   }
 }
@@ -46,4 +66,47 @@ fn is_grade_name(name: Str) -> Bool {
     and not name.chars.any(c => c.is_unsafe_to_print())
 }
 
+fn parse_machine(gap_word: Str, lead_word: Str, step_word: Str) -> Machine? {
+  gap = try Span.of(try number(gap_word))
+  lead = try Span.of(try number(lead_word))
+  step = try Span.of(try number(step_word))
+  if lead + step > gap { none } else { Machine { gap, lead, step } }
+}
+
+fn parse_flaw(position: Str, length: Str, severity: Str) -> Flaw? {
+  from = try Position.of(try number(position))
+  to = try Position.of(from + (try Length.of(try number(length))))
+  Flaw { from, to, severity: try Points.of(try number(severity)) }
+}
+
 fn number(word: Str) -> Int? { Int.of(try word.parse_digits(10)) }
+
+pub fn format_answer(answer: Answer) -> Text {
+  lines = match answer {
+    :done => ""
+    :cuts(tickets) => format_cuts(tickets)
+    :regrades(tickets) => tickets.map(ticket => format_ticket("regrade", ticket)).join("")
+    :closed(closing) => format_closing(closing)
+  }
+
+  lines + "ok\n"
+}
+
+pub fn format_refusal(refusal: Refusal) -> Text {
+  if refusal.ends_connection { "bye {refusal.name}\n" } else { "refused {refusal.name}\n" }
+}
+
+fn format_cuts(tickets: [Ticket]) -> Text {
+  tickets.map(ticket => "cut {ticket.to}\n{format_ticket("ticket", ticket)}").join("")
+}
+
+fn format_closing(closing: Closing) -> Text {
+  var lines = format_cuts(closing.cuts)
+  if closing.last is some(last) { lines += format_ticket("ticket", last) }
+  lines + "total {closing.totals.pieces} {closing.totals.waste}\n"
+}
+
+fn format_ticket(word: Str, ticket: Ticket) -> Text {
+  Ticket { number: id, from, to, points, grade } = ticket
+  "{word} {id} {from} {to} {grade?.name else waste_name} {points}\n"
+}

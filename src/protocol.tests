@@ -23,4 +23,30 @@ test "a grade that makes no sense isn't a command" {
   expect parse_command(line) is none
 }
 
+test "the other commands are read up to their limits" {
+  expect parse_command("roll 5000 4000 1000")
+    == :roll(Machine { gap: 5000, lead: 4000, step: 1000 })
+  expect parse_command("flaw 499990 10 0")
+    == :flaw(Flaw { from: 499_990, to: 500_000, severity: 0 })
+  expect parse_command("at 0") == :at(0)
+  expect parse_command("end 500000") == :end(500_000)
+}
+
+test "a line that's past a limit isn't a command" {
+  line = each(
+    "roll 5001 50 25",
+    "roll 74 50 25",
+    "roll 500 0 25",
+    "roll 500 50 0",
+    "flaw 499990 11 1",
+    "flaw 100 0 1",
+    "flaw 100 1 1000001",
+    "flaw 100 1",
+    "at -1",
+    "at 500001",
+    "end",
+  )
+  expect parse_command(line) is none
+}
+
 test "no line makes the parser panic" (line: List<u8>) { _ = parse_command(line) }

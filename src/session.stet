@@ -1,23 +1,81 @@
 // What one table has said so far, and what each of its commands does.
+import ./cloth { Flaw, Position }
 import ./grades { Grade, default_price, max_grades }
-import ./protocol { Command, GradeLine, Refusal }
+import ./protocol { Answer, Command, GradeLine, Refusal }
+import ./roll { Machine, Roll, can_cut }
 
-pub type Session { next_grades: List<Grade> = [] }
+const max_flaws = 20_000  // for each roll
+
+pub type Session { next_grades: List<Grade> = [], running: Roll? = none }
 
 pub fn Session.new() -> Session { Session {} }
 
-pub fn Session.run(edit self, command: Command) fails Refusal {
+pub fn Session.run(edit self, command: Command) -> Answer fails Refusal {
   // A command that's refused changes nothing.
   claim if fails { identical(self, old self) }
 
+  // Cuts only answer a report of distance, and at that distance each of them can be made.
+  claim if succeeds and result is :cuts(tickets) {
+    command is :at(traveled)
+      and old @running is some(roll)
+      and every ticket in tickets { can_cut(roll.machine, traveled, ticket.to) }
+  }
+
+  claim if succeeds and result is :closed(closing) {
+    command is :end(length)
+      and old @running is some(roll)
+      and closing.totals.pieces + closing.totals.waste == length
+      and every ticket in closing.cuts { can_cut(roll.machine, length, ticket.to) }
+  }
+
+  // A flaw that's accepted is in the ledger, which every grade comes from.
+  claim if succeeds and command is :flaw(flaw) {
+    old @running is some(before)
+      and @running is some(after)
+      and after.ledger.flaws == before.ledger.flaws + [flaw]
+  }
+
   match command {
     :grade(line) => @add_grade(line)
+    :roll(machine) => @start_roll(machine)
+    :flaw(flaw) => @add_flaw(flaw)
+    :at(traveled) => @advance(traveled)
+    :end(length) => @finish(length)
   }
 }
 
-fn Session.add_grade(edit self, line: GradeLine) {
+fn Session.add_grade(edit self, line: GradeLine) -> Answer {
+  if @running is not none { fail Refusal.roll_running }
   if @next_grades.size >= max_grades { fail Refusal.too_many_grades }
   GradeLine { name, shortest, longest, max_points, .. } = line
   price = line.price else default_price(@next_grades, name)
   @next_grades.push(Grade { name, shortest, longest, max_points, price })
+  :done
+}
+
+fn Session.start_roll(edit self, machine: Machine) -> Answer {
+  if @running is not none { fail Refusal.roll_running }
+  if @next_grades.is_empty() { fail Refusal.no_grades }
+  @running = Roll(machine, replace(edit @next_grades, []))
+  :done
+}
+
+fn Session.add_flaw(edit self, flaw: Flaw) -> Answer {
+  edit roll = @running else fail Refusal.no_roll
+  if roll.ledger.flaws.size >= max_flaws { fail Refusal.too_many_flaws }
+  :regrades(roll.add_flaw(flaw))
+}
+
+fn Session.advance(edit self, traveled: Position) -> Answer {
+  edit roll = @running else fail Refusal.no_roll
+  if traveled < roll.traveled { fail Refusal.moved_back }
+  :cuts(roll.advance(traveled))
+}
+
+fn Session.finish(edit self, length: Position) -> Answer {
+  edit roll = @running else fail Refusal.no_roll
+  if length < roll.traveled { fail Refusal.moved_back }
+  closing = roll.finish(length)
+  @running = none
+  :closed(closing)
 }

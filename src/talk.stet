@@ -2,7 +2,7 @@
 import net
 import tasks
 import server/listener
-import ./protocol { Command, max_line_size, parse_command }
+import ./protocol { format_answer, format_refusal, max_line_size, parse_command }
 import ./session { Session }
 
 pub const options: listener.Options = listener.Options {
@@ -20,13 +20,13 @@ pub fn handle_connection(edit connection: listener.Connection) {
     // A bad line closes the connection. It may have been a flaw, and grades given without it would
     // be wrong.
     command = parse_command(line) else return connection.send("bye bad_line\n")
-    connection.send(answer(edit session, command))
-  }
-}
+    reply = format_answer(session.run(command)) catch refusal {
+      if refusal.ends_connection { return connection.send(format_refusal(refusal)) }
+      format_refusal(refusal)
+    }
 
-fn answer(edit session: Session, command: Command) -> Text {
-  session.run(command) catch refusal { return "refused {refusal.name}\n" }
-  "ok\n"
+    connection.send(reply)
+  }
 }
 
 // The listener calls this whenever a connection ends, unless handle_connection returned normally.
