@@ -24,6 +24,17 @@ pub type Ledger {
   // Every ticket is right for all the flaws that have been reported, whenever that was.
   claim every ticket in @tickets { is_right(ticket, @grades, @flaws) }
 
+  // No flaw is forgotten, and no cut is moved or taken back.
+  claim every method { follows(old self, self) }
+
+pub spec fn follows(before: Ledger, after: Ledger) -> Bool {
+  after.grades == before.grades
+    and after.flaws.size >= before.flaws.size
+    and after.flaws[..before.flaws.size] == before.flaws
+    and after.tickets.size >= before.tickets.size
+    and every i, ticket in before.tickets { after.tickets[i].to == ticket.to }
+}
+
 spec fn start_of(tickets: [Ticket], i: Int) -> Int {
   if 0 < i <= tickets.size { tickets[i - 1].to } else { 0 }
 }
@@ -56,11 +67,9 @@ pub fn Ledger.issue(edit self, to: Position) -> Ticket {
 pub fn Ledger.add_flaw(edit self, flaw: Flaw) -> List<Ticket> {
   claim @flaws == old @flaws + [flaw]
 
-  // No cut moves, and every ticket that changes is returned.
+  // Every ticket that changes is returned.
   claim @tickets.size == (old @tickets).size
-  claim every i, ticket in @tickets {
-    ticket.to == (old @tickets)[i].to and (ticket == (old @tickets)[i] or result.has(ticket))
-  }
+  claim every i, ticket in @tickets { ticket == (old @tickets)[i] or result.has(ticket) }
 
   claim every ticket in result { @tickets.has(ticket) }
 

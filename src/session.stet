@@ -1,6 +1,7 @@
 // What one table has said so far, and what each of its commands does.
 import ./cloth { Flaw, Position }
 import ./grades { Grade, default_price, max_grades }
+import ./ledger { follows, is_right }
 import ./protocol { Answer, Command, GradeLine, Refusal }
 import ./roll { Machine, Roll, can_cut }
 
@@ -33,6 +34,26 @@ pub fn Session.run(edit self, command: Command) -> Answer fails Refusal {
     old @running is some(before)
       and @running is some(after)
       and after.ledger.flaws == before.ledger.flaws + [flaw]
+  }
+
+  // Every ticket that's sent is right for the roll's grades, and for all of its flaws so far.
+  claim if succeeds and result is :cuts(tickets) | :regrades(tickets) {
+    @running is some(roll)
+      and every ticket in tickets { is_right(ticket, roll.ledger.grades, roll.ledger.flaws) }
+  }
+
+  claim if succeeds and result is :closed(closing) and old @running is some(roll) {
+    (every ticket in closing.cuts { is_right(ticket, roll.ledger.grades, roll.ledger.flaws) })
+      and if closing.last is some(last) { is_right(last, roll.ledger.grades, roll.ledger.flaws) }
+  }
+
+  // Only its end stops a roll, and until then it keeps its flaws and its cuts, and never moves
+  // back.
+  claim if old @running is some(before) and command is not :end(_) {
+    @running is some(after)
+      and follows(before.ledger, after.ledger)
+      and after.machine == before.machine
+      and after.traveled >= before.traveled
   }
 
   match command {
