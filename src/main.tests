@@ -1,4 +1,5 @@
 // These tests run the real main on a simulated network and clock.
+import tasks
 import server/scenarios { checkpoint, send_sigterm, write_bytes }
 
 fn with_server(scenario: fn()) {
@@ -60,6 +61,23 @@ test "a price decides between a strip and a lower grade" with scenarios {
       .ends_with("total 800 0\nok\n")
     expect send("a", "grade A 300 600 4 100\ngrade B 300 600 9 50\n{rest}")
       .ends_with("total 780 20\nok\n")
+  })
+}
+
+test "tables that run at once each get their own roll's answers" with scenarios {
+  with_server(() => {
+    answers = simulate(only: [], () => tasks.map_index(3, i => {
+      table = "table-{i}"
+      _ = send(table, setup)
+      _ = send(table, "flaw {4000 + i} 10 99\n")
+      send(table, "at 4300\n")
+    }))
+
+    for i, answer in answers {
+      expect answer
+        == "cut {4000 + i}\nticket 1 0 {4000 + i} A 0\n"
+          + "cut {4010 + i}\nticket 2 {4000 + i} {4010 + i} waste 99\nok\n"
+    }
   })
 }
 

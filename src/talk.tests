@@ -1,0 +1,46 @@
+import random
+import ./audit { Audit }
+
+// The lines of a careless table. It jumps ahead, backs up, and reports flaws early, late and out of
+// order.
+fn careless_roll(edit rng: random.Rng) -> List<Text> {
+  var lines = List<Text>()
+  for _ in 0..=rng.below(4) {
+    shortest = 50 + rng.below(100)
+    limits = "{shortest} {shortest + rng.below(3) * rng.below(60)} {rng.below(10)}"
+    price = if rng.below(2) == 0 { "" } else { "{1 + rng.below(100)}" }
+    lines.push("grade G{rng.below(3)} {limits} {price}")
+  }
+
+  lead = 1 + rng.below(20)
+  step = 1 + rng.below(40)
+  lines.push("roll {lead + step + rng.below(3) * rng.below(150)} {lead} {step}")
+
+  var traveled = 0
+  for _ in 0..rng.below(120) {
+    match rng.below(20) {
+      0 => lines.push("flaw {rng.below(traveled + 200)} {1 + rng.below(200)} {rng.below(12)}")
+      1..=4 => lines.push("flaw {traveled + rng.below(step)} {1 + rng.below(9)} {rng.below(12)}")
+      5 => lines.push("at {rng.below(traveled + 1)}")
+      kind => {
+        traveled += rng.below(if kind == 6 { 300 } else { step + 1 })
+        lines.push("at {traveled}")
+      }
+    }
+  }
+
+  lines + ["end {traveled + rng.below(step)}"]
+}
+
+test "whatever a table sends, the answers pass the mill's audit" {
+  var rng = random.new(4), session = Session(), audit = Audit()
+  for _ in 0..500 {
+    for line in careless_roll(edit rng) {
+      command = parse_command(line) else panic("not a command: {line}")
+      reply = format_answer(session.run(command)) catch refusal { format_refusal(refusal) }
+      audit.check(line, reply)
+    }
+  }
+
+  expect audit.rolls_ended == 500
+}
