@@ -1,6 +1,6 @@
 // These tests run the real main on a simulated network and clock.
 import tasks
-import server/scenarios { checkpoint, send_sigterm, write_bytes }
+import server/scenarios { checkpoint, close, send_sigterm, wait, write_bytes }
 
 fn with_server(scenario: fn()) {
   scenarios.run(main, settings: ["--listen", "127.0.0.1:8090"], scenario)
@@ -95,6 +95,24 @@ test "a bad line closes the connection" with scenarios {
     reply = write_bytes("a", "{line}\ngrade A 300 600 4\n", 1s)
     expect reply.bytes() == "bye bad_line\n"
     expect reply.is_closed()
+  })
+}
+
+test "a roll survives a pause, but not an hour of silence" with scenarios {
+  with_server(() => {
+    _ = send("a", setup)
+    wait(59m)
+    expect send("a", "at 0\n") == "ok\n"
+    wait(61m)
+    expect send("a", "") == "bye idle\n"
+  })
+}
+
+test "a roll ends with its connection" with scenarios {
+  with_server(() => {
+    _ = send("a", "{setup}at 100\nat 63")
+    close("a")
+    expect send("a", "at 6300\n") == "refused no_roll\n"
   })
 }
 

@@ -7,14 +7,20 @@ import ./session { Session }
 
 pub const options: listener.Options = listener.Options {
   shutdown_timeout: 4s,
+  idle_timeout: 1h,  // A line may stand still for a while, and closing would lose its roll.
+  read_timeout: 60s,
   files_per_connection: 0,
-  limits: tasks.Limits { cpu: :per_slice(10s), memory: 1 << 20 },
+  memory_per_connection: 8 << 20,
+  limits: tasks.Limits { cpu: :per_slice(10s), memory: 32 << 20 },
 }
 
 pub fn handle_connection(edit connection: listener.Connection) {
   var session = Session()
   loop {
     connection.mark_idle()  // A shutdown doesn't wait for a connection that is between requests.
+
+    // Other tables' cloth keeps moving while this one works through a backlog of lines.
+    if not tasks.yield_now() { fail listener.EndReason.draining }
     line = connection.read_line(max_line_size)
 
     // A bad line closes the connection. It may have been a flaw, and grades given without it would
@@ -26,6 +32,7 @@ pub fn handle_connection(edit connection: listener.Connection) {
     }
 
     connection.send(reply)
+    connection.flush()  // A cut mustn't wait for the answers to later lines.
   }
 }
 

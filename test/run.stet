@@ -1,4 +1,4 @@
-// Runs the built server on a real socket.
+// Runs the built server on real sockets, at the largest sizes that it allows.
 import exec
 import net
 import settings
@@ -12,13 +12,101 @@ fn main() {
     else panic("the server didn't start")
   if Exec.stream(server, :output)?.next() is none { panic("the server didn't start") }
 
-  table = net.connect("127.0.0.1", port)
-  table.add("grade A 3000 6000 8\n".bytes)
-  if (table.next() else []).utf8_lossy() != "ok\n" { panic("the grade wasn't accepted") }
+  check_largest_roll(port)
+  check_flaw_quota(port)
+  check_backlog_holds_nobody_up(port)
+  check_many_tables(port)
 
   // On Windows, :term is a kill.
   stopped = exec.stop(server, :term, 10s)
   if stopped is not :exited(0) and Process.system() is not :windows {
     panic("the server didn't stop cleanly")
   }
+}
+
+// The longest roll, with the widest gap, the most grades and flaws, and the shortest pieces.
+fn check_largest_roll(port: net.Port) {
+  table = start_largest_roll(port)
+  _ = ask(table, List.filled_by(19_999, i => "flaw {i * 25} 1 {if i % 4 == 0 { 99 } else { 1 }}"))
+  _ = ask(table, List.filled_by(4999, i => "at {(i + 1) * 100}"))
+
+  // Each meter loses its bad centimeter, and the rest of it is a piece.
+  regrades = ask(table, ["flaw 0 500000 0"]).count("regrade ")
+  if regrades < 9900 { panic("only {regrades} tickets were corrected") }
+  closing = ask(table, ["end 500000"])
+  if not closing.ends_with("total 495000 5000\nok\n") { panic("wrong totals: {closing}") }
+}
+
+fn check_flaw_quota(port: net.Port) {
+  table = start_largest_roll(port)
+  if ask(table, List.filled(20_000, "flaw 0 1 1")).count("ok\n") != 20_000 {
+    panic("a flaw was refused")
+  }
+
+  if ask(table, ["flaw 0 1 1"]) != "bye too_many_flaws\n" { panic("a flaw was dropped") }
+  if table.next() is not none { panic("the roll went on without a flaw") }
+}
+
+fn check_backlog_holds_nobody_up(port: net.Port) {
+  busy = start_largest_roll(port)
+  quiet = start_usual_roll(port)
+  send(busy, List.filled_by(1000, i => "at {5000 + i}"))
+
+  // This compares two times, so that it holds on a slow machine too.
+  start = Clock.monotonic()
+  for _ in 0..10 { _ = ask(quiet, ["at 1"]) }
+  quiet_time = Clock.monotonic() - start
+  _ = receive(busy, 1000)
+  busy_time = Clock.monotonic() - start
+  if quiet_time * 2 > busy_time {
+    panic("a table waited {quiet_time} of a backlog's {busy_time}")
+  }
+}
+
+fn check_many_tables(port: net.Port) {
+  tables = List.filled_by(30, _ => start_usual_roll(port))
+  for i, table in tables { send(table, ["end {3000 + i}"]) }
+  for i, table in tables {
+    expected = "ticket 1 0 {3000 + i} A 0\ntotal {3000 + i} 0\nok\n"
+    if receive(table, 1) != expected { panic("table {i} got the wrong ticket") }
+  }
+}
+
+fn start_usual_roll(port: net.Port) -> net.Conn {
+  start_roll(port, ["grade A 3000 6000 8", "roll 500 50 25"])
+}
+
+fn start_largest_roll(port: net.Port) -> net.Conn {
+  grades = List.filled_by(16, i => "grade {"{i}".pad_start(32, 'G')} 50 {99 + i} {3 + i}")
+  start_roll(port, grades + ["roll 5000 50 100"])
+}
+
+fn start_roll(port: net.Port, lines: [Text]) -> net.Conn {
+  table = net.connect("127.0.0.1", port)
+  if ask(table, lines) != "ok\n".repeat(lines.size) { panic("the roll didn't start") }
+  table
+}
+
+// Sends lines in batches that fit the sockets' buffers, and returns all of the answers.
+fn ask(table: net.Conn, lines: [Text]) -> Text {
+  var answers = ""
+  for batch in lines.chunks(500) {
+    send(table, batch)
+    answers += receive(table, batch.size)
+  }
+
+  answers
+}
+
+fn send(table: net.Conn, lines: [Text]) { table.add("{lines.join("\n")}\n".bytes) }
+
+fn receive(table: net.Conn, answers: Int) -> Text {
+  var text = ""
+  while text.count("ok\n") + text.count("bye ") + text.count("refused ") < answers
+      or not text.ends_with("\n") {
+    text += (table.next()
+      else panic("the server hung up after: {text.last_bytes(80)}")).utf8_lossy()
+  }
+
+  text
 }
