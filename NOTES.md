@@ -14,3 +14,17 @@
 4. No piece is ticketed as waste, or at a cheaper grade, when it qualifies for a better one.
 5. A cut is never ordered in cloth that the table hasn't seen, and an order is never taken back.
 6. One table's lines never change another table's roll.
+
+## Other rules
+- A cut is ordered at the last report that's sure to leave the cutter its lead, so that as much cloth as possible has been seen.
+- If the cloth moves more than its step between reports, a cut may be missed. It's never ordered late, so a piece that has grown too long for every grade is ticketed as waste.
+- The planner assumes that unseen cloth is clean and that the roll goes on. So a roll's tail may be too short for any grade.
+- Of plans that lose the same, the one with the latest cuts wins. Of grades with the same price, the first wins.
+- The first grade's default price is 100, later defaults are rounded up, and a repeated name defaults to its first price.
+- A strip of waste can be as short as 1 cm.
+- Flaws may come in any order, and may overlap. One that's sent twice counts twice, and one beyond the roll's end counts for nothing.
+- A late flaw gets a `regrade` for each ticket that it touches, even if only the points change. A flaw can't be reported after `end`.
+- A distance may repeat but not go back.
+- A blank line, an unknown command or a number out of range is a bad line. It closes the connection, since it may have been a flaw.
+- A connection is closed after an hour of silence, or a minute of it within a line. Repeating `at` keeps it open.
+- After a lost connection, the table starts a new roll, measured from the last cut, and sends that cloth's flaws again before its first `at`.

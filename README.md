@@ -1,3 +1,70 @@
 # Where to Cut the Cloth
 
-A TCP server that reads flaws from moving wool cloth, and returns cut positions and grades before each spot passes the knife.
+A TCP server that reads flaws from moving wool cloth, and returns cut positions and grades before each spot passes the knife. Looking only at the cloth between the inspection table and the knife, it keeps a flaw, ends a piece early or cuts out a strip, whichever loses least.
+
+    stet build
+    tmp/main --listen 127.0.0.1:9000
+
+Each connection is one table. There's no sign-in, so listen only where the mill's machines can reach it.
+
+## A roll
+Try this from bash, while the server runs:
+
+    exec 3<>/dev/tcp/127.0.0.1/9000
+    printf '%s\n' 'grade A 3000 6000 8' 'grade B 1500 6000 20' 'roll 500 50 200' \
+      'flaw 1200 10 4' 'flaw 2500 5 4' 'flaw 4100 20 2' 'at 4400' \
+      'flaw 7500 30 99' 'at 7800' 'end 9500' >&3
+    sed '/^ok/d; /^total/q' <&3
+
+The first two flaws are kept. The third would cost the piece its grade, so the piece ends early. The fourth is a hole, and is cut out. (A real table would report its distance every 200 cm or less.)
+
+    cut 4100
+    ticket 1 0 4100 A 8
+    cut 7500
+    ticket 2 4100 7500 A 2
+    cut 7530
+    ticket 3 7500 7530 waste 99
+    ticket 4 7530 9500 B 0
+    total 9470 30
+
+## The protocol
+Lines are UTF-8 words, and end in LF or CR LF. Numbers are whole. Lengths are in centimeters, and positions count from the start of the roll.
+
+| The table sends | Meaning |
+|-|-|
+| `grade NAME SHORTEST LONGEST POINTS [PRICE]` | A piece of that length, with at most that many penalty points, may have this grade. Give the grades before each roll, best first. Repeat a name to allow it other lengths. Prices are by length, and only their ratios matter. |
+| `roll GAP LEAD STEP` | A roll's start is at the table. The knife is GAP further on, the cutter needs LEAD of notice, and the table will report at least every STEP. LEAD + STEP can't exceed GAP. |
+| `flaw POSITION LENGTH SEVERITY` | A flaw, which adds SEVERITY points to every piece that holds any of it. Send it before the `at` that covers its start, and send a running flaw in parts. |
+| `at DISTANCE` | That much cloth has passed the table, so the knife is at DISTANCE − GAP. |
+| `end LENGTH` | The roll's end is at the table. All the remaining cuts are ordered. |
+
+Each line is answered by any number of the first four below, and then by one of the last three.
+
+| The server sends | Meaning |
+|-|-|
+| `cut POSITION` | Cut there. It's at least LEAD from the knife. |
+| `ticket NUMBER FROM TO GRADE POINTS` | The stretch that ends at that cut, or with the roll. GRADE is `waste` if it meets no grade. |
+| `regrade NUMBER FROM TO GRADE POINTS` | A flaw was reported after its cloth was ticketed. This replaces that ticket. |
+| `total PIECES WASTE` | The lengths of all the roll's pieces and of its waste, after `end`. |
+| `ok` | The line is done. |
+| `refused REASON` | The line changed nothing: `no_grades`, `too_many_grades`, `no_roll`, `roll_running` or `moved_back`. |
+| `bye REASON` | The connection is closing, and its roll is lost: `bad_line`, `too_many_flaws`, `idle`, `full` or `shutting_down`. The last three come unasked. |
+
+A roll can be 5 km long, with 16 grade lines, 20,000 flaws and a gap of 50 m. A grade's shortest piece is at least 50 cm, and its name has at most 32 bytes. Points and prices go up to 1,000,000, and a line up to 256 bytes. A report takes about 20 µs with a 5 m gap and three grades, and 1 to 3 ms at those limits.
+
+## What's proved
+These hold for every sequence of commands, with the knife's place taken from the table's latest report.
+- Every cut is at least LEAD from the knife, and in cloth that the table has seen. No cut is later moved or taken back.
+- A roll's tickets cover it from start to end with no gap or overlap, and its pieces and waste add up to its length.
+- Every ticket has the points of all the reported flaws that touch it, and never a grade whose length or flaw limits it breaks. It has the dearest grade that it meets, and is waste only if it meets none. A late flaw corrects every ticket that it changes.
+- A refused command changes nothing.
+
+## What's only tested
+- That the cuts are good ones, and come in time to keep a piece within its lengths. The planner matches a search of all possible plans on small cases. On made-up rolls with 5 m in sight, it earns 92% of what knowing the whole roll would, and 40% more than cutting every 30 m.
+- Reading and writing the lines. An audit checks 500 random rolls against the rules above, from the lines alone.
+- Default prices, several tables at once, timeouts, shutdown and the largest roll.
+
+Indexes and arithmetic that aren't proved safe are checked as the program runs, and a failure would close only that table's connection.
+
+## The code
+In src/, talk.stet serves a connection, protocol.stet reads and writes its lines, and session.stet runs its commands. planner.stet proposes cuts, roll.stet orders them when they're due, and ledger.stet issues the tickets, with grades.stet and cloth.stet.
