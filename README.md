@@ -60,7 +60,7 @@ These hold for every sequence of commands, with the knife's place taken from the
 - A refused command changes nothing.
 
 ## What's only tested
-- That the cuts are good ones, and come in time to keep a piece within its lengths. The planner matches a search of all possible plans on small cases. On made-up rolls with 5 m in sight, it earns 92% of what knowing the whole roll would, and 40% more than cutting every 30 m.
+- That the cuts are good ones, and come in time to keep a piece within its lengths. The planner matches a search of all possible plans on small cases. On made-up rolls with 5 m in sight, it earns 92% of what knowing the whole roll would, and about 40% more than cutting every 30 m.
 - Reading and writing the lines. An audit checks 500 random rolls against the rules above, from the lines alone.
 - Default prices, several tables at once, timeouts, shutdown and the largest roll.
 

@@ -14,11 +14,7 @@ pub type Ledger {
   pub readonly tickets: List<Ticket> = [],
   pub readonly ticketed_to: Position = 0,
 }
-  // The tickets cover the cloth up to `ticketed_to`, in order, with no gap and no overlap.
-  claim @ticketed_to == start_of(@tickets, @tickets.size)
-  claim every i, ticket in @tickets {
-    ticket.number == i + 1 and ticket.from == start_of(@tickets, i)
-  }
+  claim covers(@tickets, @ticketed_to)
   claim @tickets.sum(ticket => ticket.to - ticket.from) == @ticketed_to
 
   // Every ticket is right for all the flaws that have been reported, whenever that was.
@@ -33,6 +29,13 @@ pub spec fn follows(before: Ledger, after: Ledger) -> Bool {
     and after.flaws[..before.flaws.size] == before.flaws
     and after.tickets.size >= before.tickets.size
     and every i, ticket in before.tickets { after.tickets[i].to == ticket.to }
+}
+
+// Whether the tickets cover a length of cloth, in order, with no gap and no overlap.
+pub spec fn covers(tickets: [Ticket], length: Int) -> Bool {
+  length == start_of(tickets, tickets.size) and every i, ticket in tickets {
+    ticket.number == i + 1 and ticket.from == start_of(tickets, i)
+  }
 }
 
 spec fn start_of(tickets: [Ticket], i: Int) -> Int {

@@ -50,12 +50,15 @@ pub data Closing {
   totals: Totals,
 }
 
+pub spec fn Closing.tickets(self) -> [Ticket] {
+  if @last is some(last) { @cuts + [last] } else { @cuts }
+}
+
 // Orders all the remaining cuts, now that the roll's end has reached the table.
 pub fn Roll.finish(edit self, length: Position) -> Closing {
   proved require length >= @traveled
   claim every ticket in result.cuts { can_cut(@machine, length, ticket.to) }
-  claim @ledger.tickets
-    == old @ledger.tickets + result.cuts + if result.last is some(last) { [last] } else { [] }
+  claim @ledger.tickets == old @ledger.tickets + result.tickets()
   claim @ledger.ticketed_to == length
   claim result.totals.pieces + result.totals.waste == length
 

@@ -99,8 +99,8 @@ test "with 5 m in sight, a mill's rolls earn nearly what hindsight would, and fa
     with_fixed_cuts += worth_of_cuts(flaws, List.filled_by(10, i => 3000 * (i + 1)))
   }
 
-  expect with_hindsight * 90 <= earned * 100 <= with_hindsight * 100
-  expect earned * 100 >= with_fixed_cuts * 115
+  expect with_hindsight * 92 <= earned * 100 <= with_hindsight * 100
+  expect earned * 100 >= with_fixed_cuts * 139
 }
 
 fn worth_of_cuts(flaws: [Flaw], cuts: [Position]) -> Int {

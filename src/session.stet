@@ -1,7 +1,7 @@
 // What one table has said so far, and what each of its commands does.
 import ./cloth { Flaw, Position }
 import ./grades { Grade, default_price, max_grades }
-import ./ledger { follows, is_right }
+import ./ledger { covers, follows, is_right }
 import ./protocol { Answer, Command, GradeLine, Refusal }
 import ./roll { Machine, Roll, can_cut }
 
@@ -29,11 +29,55 @@ pub fn Session.run(edit self, command: Command) -> Answer fails Refusal {
       and every ticket in closing.cuts { can_cut(roll.machine, length, ticket.to) }
   }
 
-  // A flaw that's accepted is in the ledger, which every grade comes from.
-  claim if succeeds and command is :flaw(flaw) {
-    old @running is some(before)
+  // A roll runs with the limits and the machine that the table gave.
+  claim if succeeds and command is :grade(line) {
+    @next_grades.last() is some(grade)
+      and @next_grades == old @next_grades + [grade]
+      and (grade.name, grade.shortest, grade.longest, grade.max_points)
+        == (line.name, line.shortest, line.longest, line.max_points)
+      and (line.price is none or line.price == grade.price)
+  }
+
+  claim if succeeds and command is :roll(machine) {
+    @running is some(roll)
+      and roll.machine == machine
+      and roll.ledger.grades == old @next_grades
+      and roll.ledger.flaws.is_empty()
+      and roll.ledger.tickets.is_empty()
+      and @next_grades.is_empty()
+  }
+
+  // A flaw within the quota goes in the ledger, and the table hears of every ticket that it
+  // changes.
+  claim if command is :flaw(flaw)
+      and old @running is some(before)
+      and before.ledger.flaws.size < max_flaws {
+    succeeds
+      and result is :regrades(tickets)
       and @running is some(after)
       and after.ledger.flaws == before.ledger.flaws + [flaw]
+      and after.ledger.tickets.size == before.ledger.tickets.size
+      and every i, ticket in after.ledger.tickets {
+        ticket == before.ledger.tickets[i] or tickets.has(ticket)
+      }
+  }
+
+  // A report that doesn't go back is accepted, and the table hears of every ticket that it issues.
+  claim if command is :at(traveled)
+      and old @running is some(before)
+      and traveled >= before.traveled {
+    succeeds
+      and result is :cuts(tickets)
+      and @running is some(after)
+      and after.traveled == traveled
+      and after.ledger.flaws == before.ledger.flaws
+      and after.ledger.tickets == before.ledger.tickets + tickets
+  }
+
+  claim if command is :end(length) and old @running is some(before) and length >= before.traveled {
+    succeeds
+      and result is :closed(closing)
+      and covers(before.ledger.tickets + closing.tickets(), length)
   }
 
   // Every ticket that's sent is right for the roll's grades, and for all of its flaws so far.
@@ -43,8 +87,7 @@ pub fn Session.run(edit self, command: Command) -> Answer fails Refusal {
   }
 
   claim if succeeds and result is :closed(closing) and old @running is some(roll) {
-    (every ticket in closing.cuts { is_right(ticket, roll.ledger.grades, roll.ledger.flaws) })
-      and if closing.last is some(last) { is_right(last, roll.ledger.grades, roll.ledger.flaws) }
+    every ticket in closing.tickets() { is_right(ticket, roll.ledger.grades, roll.ledger.flaws) }
   }
 
   // Only its end stops a roll, and until then it keeps its flaws and its cuts, and never moves
