@@ -28,3 +28,8 @@ test "a grade without a price is worth three quarters of the one before it" {
   expect default_price([first, second], "A") == 100
   expect default_price([Grade { ..first, price: 1 }], "B") == 1
 }
+
+test "a name that has had two prices defaults to the first" {
+  later_price = each(60, 140)
+  expect default_price([first, second, Grade { ..first, price: later_price }], "A") == 100
+}

@@ -1,6 +1,6 @@
 // What one table has said so far, and what each of its commands does.
 import ./cloth { Flaw, Position }
-import ./grades { Grade, default_price, max_grades }
+import ./grades { Grade, default_price, is_default_price, max_grades }
 import ./ledger { covers, follows, is_right }
 import ./protocol { Answer, Command, GradeLine, Refusal }
 import ./roll { Machine, Roll, can_cut }
@@ -29,13 +29,17 @@ pub fn Session.run(edit self, command: Command) -> Answer fails Refusal {
       and every ticket in closing.cuts { can_cut(roll.machine, length, ticket.to) }
   }
 
-  // A roll runs with the limits and the machine that the table gave.
+  // A roll runs with the limits, the prices and the machine that the table gave.
   claim if succeeds and command is :grade(line) {
     @next_grades.last() is some(grade)
       and @next_grades == old @next_grades + [grade]
       and (grade.name, grade.shortest, grade.longest, grade.max_points)
         == (line.name, line.shortest, line.longest, line.max_points)
-      and (line.price is none or line.price == grade.price)
+      and if line.price is some(price) {
+        grade.price == price
+      } else {
+        is_default_price(grade.price, old @next_grades, line.name)
+      }
   }
 
   claim if succeeds and command is :roll(machine) {
