@@ -1,7 +1,7 @@
 // Checks a whole conversation as the mill would: from the lines alone, and with none of the
 // server's code.
 
-type Limits { name: Text, shortest: Int, longest: Int, max_points: Int }
+type Limits { name: Text, shortest: Int, longest: Int, max_points: Int, price: Int }
 type Stretch { from: Int, to: Int, grade: Text, points: Int }
 
 pub type Audit {
@@ -21,35 +21,63 @@ fn int(word: Str) -> Int { word.to_int() else panic("not a number: {word}") }
 
 // Takes one line from the table, and all that the server answered.
 pub fn Audit.check(edit self, command: Str, answer: Str) {
-  if answer.starts_with("refused ") { return }
-  expect answer.ends_with("ok\n")
+  if @due_refusal(command) is some(reason) {
+    expect answer == "refused {reason}\n"
+    return
+  }
+
+  expect answer.lines().last() == "ok" and answer.lines().count(line => line == "ok") == 1
 
   @hear_table(command)
   for line in answer.lines() { @hear_server(line) }
   for stretch in @stretches { @check_grade(stretch) }
+  expect regraded_numbers(answer) == @touched_numbers(command)
   if command.starts_with("end ") {
     expect answer.contains("total ")
     self = Audit { rolls_ended: @rolls_ended + 1 }
+  } else {
+    expect @stretches.map(each => each.to) == @cuts
   }
 }
 
+fn Audit.due_refusal(self, command: Str) -> Text? {
+  is_running = @gap > 0
+  match command.words().list() {
+    ["grade" | "roll", ..] if is_running => "roll_running"
+    ["grade", ..] if @limits.size == 16 => "too_many_grades"
+    ["roll", ..] if @limits.is_empty() => "no_grades"
+    ["flaw" | "at" | "end", ..] if not is_running => "no_roll"
+    ["at" | "end", traveled] if int(traveled) < @traveled => "moved_back"
+    else => none
+  }
+}
+
+fn Audit.usual_price(self, name: Str) -> Int {
+  var price = 100
+  for each in @limits {
+    if each.name == name { return each.price }
+    price = each.price - each.price / 4
+  }
+
+  price
+}
+
 fn Audit.hear_table(edit self, line: Str) {
-  match line.words().list() {
+  words = line.words().list()
+  match words {
     ["grade", name, shortest, longest, points, ..] => @limits.push(Limits {
       name,
       shortest: int(shortest),
       longest: int(longest),
       max_points: int(points),
+      price: words.get(5).map(price => int(price)) else @usual_price(name),
     })
     ["roll", gap, lead, _] => {
       @gap = int(gap)
       @lead = int(lead)
     }
     ["flaw", from, length, severity] => @flaws.push((int(from), int(length), int(severity)))
-    ["at" | "end", traveled] => {
-      expect int(traveled) >= @traveled
-      @traveled = int(traveled)
-    }
+    ["at" | "end", traveled] => @traveled = int(traveled)
     else => panic("not a command: {line}")
   }
 }
@@ -83,21 +111,38 @@ fn Audit.hear_server(edit self, line: Str) {
   }
 }
 
+fn Stretch.holds_any_of(self, from: Int, length: Int) -> Bool {
+  not (from >= @to or from + length <= @from)
+}
+
+fn regraded_numbers(answer: Str) -> List<Int> {
+  answer.lines().filter_map(line => int(try (try line.strip_prefix("regrade ")).words().first()))
+}
+
+// The tickets that a command's flaw lies in, if it reports one.
+fn Audit.touched_numbers(self, command: Str) -> List<Int> {
+  ["flaw", from, length, _] = command.words().list() else return []
+  List
+    .filled_by(@stretches.size, i => i + 1)
+    .filter(number => @stretches[number - 1].holds_any_of(int(from), int(length)))
+}
+
+// A stretch must have the first of the dearest grades that it meets.
 fn Audit.check_grade(self, stretch: Stretch) {
   var points = 0
   for (from, length, severity) in @flaws {
-    is_clear = from >= stretch.to or from + length <= stretch.from
-    if not is_clear { points += severity }
+    if stretch.holds_any_of(from, length) { points += severity }
   }
 
   length = stretch.to - stretch.from
-  met = @limits.filter(
-    each => each.shortest <= length <= each.longest and points <= each.max_points
-  )
-  expect stretch.points == points
-  expect if stretch.grade == "waste" {
-    met.is_empty()
-  } else {
-    met.any(each => each.name == stretch.grade)
+  var due = "waste", due_price = 0
+  for each in @limits {
+    is_met = each.shortest <= length <= each.longest and points <= each.max_points
+    if is_met and each.price > due_price {
+      due = each.name
+      due_price = each.price
+    }
   }
+
+  expect (stretch.grade, stretch.points) == (due, points)
 }

@@ -1,11 +1,14 @@
 import random
 import ./audit { Audit }
 
-// The lines of a careless table. It jumps ahead, backs up, and reports flaws early, late and out of
-// order.
+const out_of_turn: List<Text> = ["grade G0 50 60 1", "roll 90 9 9"]
+
+// The lines of a careless table. It jumps ahead, backs up, speaks out of turn, and reports flaws
+// early, late and out of order.
 fn careless_roll(edit rng: random.Rng) -> List<Text> {
   var lines = List<Text>()
-  for _ in 0..=rng.below(4) {
+  if rng.below(10) == 0 { lines.extend(["at 5", "flaw 1 1 1", "end 5", "roll 90 9 9"]) }
+  for _ in 0..=rng.below(if rng.below(20) == 0 { 24 } else { 4 }) {
     shortest = 50 + rng.below(100)
     limits = "{shortest} {shortest + rng.below(3) * rng.below(60)} {rng.below(10)}"
     price = if rng.below(2) == 0 { "" } else { "{1 + rng.below(100)}" }
@@ -22,6 +25,7 @@ fn careless_roll(edit rng: random.Rng) -> List<Text> {
       0 => lines.push("flaw {rng.below(traveled + 200)} {1 + rng.below(200)} {rng.below(12)}")
       1..=4 => lines.push("flaw {traveled + rng.below(step)} {1 + rng.below(9)} {rng.below(12)}")
       5 => lines.push("at {rng.below(traveled + 1)}")
+      7 if rng.below(5) == 0 => lines.push(out_of_turn[rng.below(2)])
       kind => {
         traveled += rng.below(if kind == 6 { 300 } else { step + 1 })
         lines.push("at {traveled}")
