@@ -48,6 +48,19 @@ pub spec fn is_right(ticket: Ticket, grades: [Grade], flaws: [Flaw]) -> Bool {
     and is_best(ticket.grade, grades, ticket.to - ticket.from, ticket.points)
 }
 
+// Whether the pieces' total is the length of the tickets with a grade, and the waste's of the rest.
+pub spec fn is_total_of(totals: Totals, tickets: [Ticket]) -> Bool {
+  totals.pieces
+      == tickets.sum(ticket => if ticket.grade is none { 0 } else { ticket.to - ticket.from })
+    and totals.waste
+      == tickets.sum(ticket => if ticket.grade is none { ticket.to - ticket.from } else { 0 })
+}
+
+// The tickets that share a centimeter with the flaw, in order.
+pub spec fn touched_by(flaw: Flaw, tickets: [Ticket]) -> [Ticket] {
+  tickets.filter(ticket => max(flaw.from, ticket.from) < min(flaw.to, ticket.to))
+}
+
 pub fn Ledger.new(take grades: List<Grade>) -> Ledger { Ledger { grades } }
 
 // Issues the ticket for the cloth from the last ticket up to `to`.
@@ -75,6 +88,7 @@ pub fn Ledger.add_flaw(edit self, flaw: Flaw) -> List<Ticket> {
   claim every i, ticket in @tickets { ticket == (old @tickets)[i] or result.has(ticket) }
 
   claim every ticket in result { @tickets.has(ticket) }
+  claim result == touched_by(flaw, @tickets)
 
   @flaws.push(flaw)
   for edit ticket in @tickets {
@@ -89,8 +103,7 @@ pub fn Ledger.add_flaw(edit self, flaw: Flaw) -> List<Ticket> {
 
 pub fn Ledger.totals(self) -> Totals {
   claim result.pieces + result.waste == @ticketed_to
-  claim result.waste
-    == @tickets.sum(ticket => if ticket.grade is none { ticket.to - ticket.from } else { 0 })
+  claim is_total_of(result, @tickets)
 
   var pieces = 0, waste = 0
   for i, ticket in @tickets {

@@ -1,7 +1,7 @@
 // A roll on its way from the table to the knife. This decides when a planned cut is ordered.
 import ./cloth { Flaw, Position }
 import ./grades { Grade }
-import ./ledger { Ledger, Ticket, Totals }
+import ./ledger { Ledger, Ticket, Totals, is_total_of }
 import ./planner { View, plan_cuts }
 
 pub type Span = Int where 1 <= it <= 5000
@@ -61,6 +61,7 @@ pub fn Roll.finish(edit self, length: Position) -> Closing {
   claim @ledger.tickets == old @ledger.tickets + result.tickets()
   claim @ledger.ticketed_to == length
   claim result.totals.pieces + result.totals.waste == length
+  claim is_total_of(result.totals, @ledger.tickets)
 
   @traveled = length
   cuts = @cut_before(length, is_end: true)

@@ -1,7 +1,7 @@
 // What one table has said so far, and what each of its commands does.
 import ./cloth { Flaw, Position }
 import ./grades { Grade, default_price, is_default_price, max_grades }
-import ./ledger { covers, follows, is_right }
+import ./ledger { covers, follows, is_right, is_total_of, touched_by }
 import ./protocol { Answer, Command, GradeLine, Refusal }
 import ./roll { Machine, Roll, can_cut }
 
@@ -52,7 +52,8 @@ pub fn Session.run(edit self, command: Command) -> Answer fails Refusal {
   }
 
   // A flaw within the quota goes in the ledger, and the table hears of every ticket that it
-  // changes.
+  // changes. What it hears are the roll's own tickets: each one that the flaw touches, and no
+  // other.
   claim if command is :flaw(flaw)
       and old @running is some(before)
       and before.ledger.flaws.size < max_flaws {
@@ -61,6 +62,7 @@ pub fn Session.run(edit self, command: Command) -> Answer fails Refusal {
       and @running is some(after)
       and after.ledger.flaws == before.ledger.flaws + [flaw]
       and after.ledger.tickets.size == before.ledger.tickets.size
+      and tickets == touched_by(flaw, after.ledger.tickets)
       and every i, ticket in after.ledger.tickets {
         ticket == before.ledger.tickets[i] or tickets.has(ticket)
       }
@@ -82,6 +84,7 @@ pub fn Session.run(edit self, command: Command) -> Answer fails Refusal {
     succeeds
       and result is :closed(closing)
       and covers(before.ledger.tickets + closing.tickets(), length)
+      and is_total_of(closing.totals, before.ledger.tickets + closing.tickets())
   }
 
   // Every ticket that's sent is right for the roll's grades, and for all of its flaws so far.
