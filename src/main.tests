@@ -41,6 +41,7 @@ test "a command that's out of turn is refused, and the roll goes on" with scenar
     expect send("a", setup) == "refused roll_running\n".repeat(3)
     expect send("a", "at 3999\nend 3999\n") == "refused moved_back\n".repeat(2)
     expect send("a", "end 4000\n") == "ticket 1 0 4000 A 0\ntotal 4000 0\nok\n"
+    expect send("a", "flaw 1 1 1\n") == "refused no_roll\n"
   })
 }
 

@@ -8,11 +8,36 @@ import ./roll { Machine, Roll, can_cut }
 const max_flaws = 20_000  // for each roll
 
 pub type Session { next_grades: List<Grade> = [], running: Roll? = none }
+  claim @running is none or @next_grades.is_empty()
 
-pub fn Session.new() -> Session { Session {} }
+pub fn Session.new() -> Session {
+  claim result.running is none and result.next_grades.is_empty()
 
-pub fn Session.run(edit self, command: Command) -> Answer fails Refusal {
-  // A command that's refused changes nothing.
+  Session {}
+}
+
+// Why a command has to be refused, if it does. The quotas are README.md's, and not the code's.
+spec fn Session.due_refusal(self, command: Command) -> Refusal? {
+  match (@running, command) {
+    (none, :grade(_)) if @next_grades.size >= 16 => :too_many_grades
+    (none, :roll(_)) if @next_grades.is_empty() => :no_grades
+    (none, :flaw(_) | :at(_) | :end(_)) => :no_roll
+    (some(_), :grade(_) | :roll(_)) => :roll_running
+    (some(roll), :flaw(_)) if roll.ledger.flaws.size >= 20_000 => :too_many_flaws
+    (some(roll), :at(traveled) | :end(traveled)) if traveled < roll.traveled => :moved_back
+    else => none
+  }
+}
+
+// It uses no port, so one table's commands can't reach another's roll.
+pub fn Session.run(edit self, command: Command) -> Answer fails Refusal uses nothing {
+  // A command is refused only when it has to be, and then it changes nothing.
+  claim if (old self).due_refusal(command) is some(due) {
+    fails reason and reason == due
+  } else {
+    succeeds
+  }
+
   claim if fails { identical(self, old self) }
 
   // Cuts only answer a report of distance, and at that distance each of them can be made.
@@ -31,7 +56,9 @@ pub fn Session.run(edit self, command: Command) -> Answer fails Refusal {
 
   // A roll runs with the limits, the prices and the machine that the table gave.
   claim if succeeds and command is :grade(line) {
-    @next_grades.last() is some(grade)
+    result is :done
+      and @running is none
+      and @next_grades.last() is some(grade)
       and @next_grades == old @next_grades + [grade]
       and (grade.name, grade.shortest, grade.longest, grade.max_points)
         == (line.name, line.shortest, line.longest, line.max_points)
@@ -43,8 +70,10 @@ pub fn Session.run(edit self, command: Command) -> Answer fails Refusal {
   }
 
   claim if succeeds and command is :roll(machine) {
-    @running is some(roll)
+    result is :done
+      and @running is some(roll)
       and roll.machine == machine
+      and roll.traveled == 0
       and roll.ledger.grades == old @next_grades
       and roll.ledger.flaws.is_empty()
       and roll.ledger.tickets.is_empty()
@@ -62,6 +91,7 @@ pub fn Session.run(edit self, command: Command) -> Answer fails Refusal {
       and @running is some(after)
       and after.ledger.flaws == before.ledger.flaws + [flaw]
       and after.ledger.tickets.size == before.ledger.tickets.size
+      and after.traveled == before.traveled
       and tickets == touched_by(flaw, after.ledger.tickets)
       and every i, ticket in after.ledger.tickets {
         ticket == before.ledger.tickets[i] or tickets.has(ticket)
@@ -80,9 +110,11 @@ pub fn Session.run(edit self, command: Command) -> Answer fails Refusal {
       and after.ledger.tickets == before.ledger.tickets + tickets
   }
 
+  // The end accounts for all of the cloth, and the next roll inherits nothing.
   claim if command is :end(length) and old @running is some(before) and length >= before.traveled {
     succeeds
       and result is :closed(closing)
+      and identical(self, Session {})
       and covers(before.ledger.tickets + closing.tickets(), length)
       and is_total_of(closing.totals, before.ledger.tickets + closing.tickets())
   }
