@@ -2,6 +2,7 @@
 import ./cloth { Flaw, Length, Points, Position }
 import ./grades { Price }
 import ./ledger { Ticket }
+import ./lines { spells }
 import ./roll { Closing, Machine, Span }
 
 pub const max_line_size = 256
@@ -40,6 +41,11 @@ pub table Refusal | ends_connection: Bool {
 
 // Returns none if the line isn't a command, or has a number that's out of range.
 pub fn parse_command(line: [u8]) -> Command? {
+  claim if result is some(command) { spells(line, command) }
+  claim every command: Command {
+    if spells(line, command) { result == command }
+  }
+
   match (try line.utf8()).words().list() {
     ["grade", name, shortest, longest, points] =>
       :grade(try parse_grade(name, shortest, longest, points, none))
