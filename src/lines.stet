@@ -1,6 +1,8 @@
 // README.md's two tables of lines, written for the claims. This shares no code with protocol.stet's
 // reading and writing, so that one slip can't change both.
-import ./protocol { Command }
+import ./ledger { Ticket }
+import ./protocol { Answer, Command, Refusal }
+import ./roll { Closing }
 
 // Whether a line from the table stands for the command.
 pub spec fn spells(line: [u8], command: Command) -> Bool {
@@ -37,3 +39,52 @@ spec fn is_number(word: [u8], number: Int) -> Bool {
 spec fn is_name(name: Str) -> Bool {
   name != "waste" and name.size <= 32 and every c in name.chars { not c.is_unsafe_to_print() }
 }
+
+// All that the table is sent for a command that was accepted.
+pub spec fn answer_lines(answer: Answer) -> [u8] {
+  match answer {
+    :done => line_of(["ok"])
+    :cuts(tickets) => cut_lines(tickets) + line_of(["ok"])
+    :regrades(tickets) =>
+      tickets.flat_map(ticket => ticket_line("regrade", ticket)) + line_of(["ok"])
+    :closed(closing) => closing_lines(closing) + line_of(["ok"])
+  }
+}
+
+pub spec fn refusal_line(refusal: Refusal) -> [u8] {
+  match refusal {
+    :too_many_grades => line_of(["refused", "too_many_grades"])
+    :no_grades => line_of(["refused", "no_grades"])
+    :no_roll => line_of(["refused", "no_roll"])
+    :roll_running => line_of(["refused", "roll_running"])
+    :moved_back => line_of(["refused", "moved_back"])
+    :too_many_flaws => line_of(["bye", "too_many_flaws"])
+  }
+}
+
+pub spec fn closing_lines(closing: Closing) -> [u8] {
+  totals = closing.totals
+  cut_lines(closing.cuts)
+    + (if closing.last is some(last) { ticket_line("ticket", last) } else { [] })
+    + line_of(["total", signed_decimal(totals.pieces), signed_decimal(totals.waste)])
+}
+
+pub spec fn cut_lines(tickets: [Ticket]) -> [u8] { tickets.flat_map(cut_and_ticket) }
+
+pub spec fn cut_and_ticket(ticket: Ticket) -> [u8] {
+  opaque
+  line_of(["cut", signed_decimal(ticket.to)]) + ticket_line("ticket", ticket)
+}
+
+pub spec fn ticket_line(kind: [u8], ticket: Ticket) -> [u8] {
+  line_of([
+    kind,
+    signed_decimal(ticket.number),
+    signed_decimal(ticket.from),
+    signed_decimal(ticket.to),
+    if ticket.grade is some(grade) { grade.name.bytes } else { "waste" },
+    signed_decimal(ticket.points),
+  ])
+}
+
+spec fn line_of(words: [[u8]]) -> [u8] { words.join(" ") + "\n" }

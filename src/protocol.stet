@@ -2,7 +2,9 @@
 import ./cloth { Flaw, Length, Points, Position }
 import ./grades { Price }
 import ./ledger { Ticket }
-import ./lines { spells }
+import ./lines {
+  answer_lines, closing_lines, cut_and_ticket, cut_lines, refusal_line, spells, ticket_line,
+}
 import ./roll { Closing, Machine, Span }
 
 pub const max_line_size = 256
@@ -88,10 +90,12 @@ fn parse_flaw(position: Str, length: Str, severity: Str) -> Flaw? {
 fn number(word: Str) -> Int? { Int.of(try word.parse_digits(10)) }
 
 pub fn format_answer(answer: Answer) -> Text {
+  claim result == answer_lines(answer)
+
   lines = match answer {
     :done => ""
     :cuts(tickets) => format_cuts(tickets)
-    :regrades(tickets) => tickets.map(ticket => format_ticket("regrade", ticket)).join("")
+    :regrades(tickets) => format_regrades(tickets)
     :closed(closing) => format_closing(closing)
   }
 
@@ -99,20 +103,42 @@ pub fn format_answer(answer: Answer) -> Text {
 }
 
 pub fn format_refusal(refusal: Refusal) -> Text {
+  claim result == refusal_line(refusal)
+
   if refusal.ends_connection { "bye {refusal.name}\n" } else { "refused {refusal.name}\n" }
 }
 
 fn format_cuts(tickets: [Ticket]) -> Text {
-  tickets.map(ticket => "cut {ticket.to}\n{format_ticket("ticket", ticket)}").join("")
+  claim result == cut_lines(tickets)
+
+  var lines = ""
+  for ticket in tickets { lines += format_cut(ticket) }
+  lines
+}
+
+fn format_cut(ticket: Ticket) -> Text {
+  claim result == cut_and_ticket(ticket)
+
+  "cut {ticket.to}\n{format_ticket("ticket", ticket)}"
+}
+
+fn format_regrades(tickets: [Ticket]) -> Text {
+  var lines = ""
+  for ticket in tickets { lines += format_ticket("regrade", ticket) }
+  lines
 }
 
 fn format_closing(closing: Closing) -> Text {
+  claim result == closing_lines(closing)
+
   var lines = format_cuts(closing.cuts)
   if closing.last is some(last) { lines += format_ticket("ticket", last) }
   lines + "total {closing.totals.pieces} {closing.totals.waste}\n"
 }
 
 fn format_ticket(word: Str, ticket: Ticket) -> Text {
+  claim result == ticket_line(word, ticket)
+
   Ticket { number: id, from, to, points, grade } = ticket
   "{word} {id} {from} {to} {grade?.name else waste_name} {points}\n"
 }
