@@ -1,8 +1,9 @@
 // Handles one table's connection: it reads each line, runs it, and sends the answer.
 import net
 import tasks
-import server/listener
-import ./protocol { format_answer, format_refusal, max_line_size, parse_command }
+import server/listener { Connection }
+import ./lines { answer_lines, refusal_line, spells }
+import ./protocol { Command, format_answer, format_refusal, max_line_size, parse_command }
 import ./session { Session }
 
 pub const options: listener.Options = listener.Options {
@@ -14,25 +15,79 @@ pub const options: listener.Options = listener.Options {
   limits: tasks.Limits { cpu: :per_slice(10s), memory: 32 << 20 },
 }
 
-pub fn handle_connection(edit connection: listener.Connection) {
+// What's sent for one line, and whether the connection closes after it.
+data Reply { text: Text, is_last: Bool }
+
+fn reply_to(edit session: Session, line: [u8]) -> Reply {
+  // A line is run once, as the command that it spells.
+  claim before Session.run(_, command) { spells(line, command) and not Session.run called }
+  claim Session.run called or every command: Command { not spells(line, command) }
+
+  claim every Session.run returned answer {
+    result.text == answer_lines(answer) and not result.is_last
+  }
+
+  claim every Session.run failed refusal {
+    result.text == refusal_line(refusal) and result.is_last == (refusal is :too_many_flaws)
+  }
+
+  // A bad line closes the connection. It may have been a flaw, and grades given without it would be
+  // wrong.
+  claim if not Session.run called { result.text == "bye bad_line\n" and result.is_last }
+
+  command = parse_command(line) else return Reply { text: "bye bad_line\n", is_last: true }
+  answer = session.run(command) catch refusal {
+    return Reply { text: format_refusal(refusal), is_last: refusal.ends_connection }
+  }
+
+  Reply { text: format_answer(answer), is_last: false }
+}
+
+// `send` alone holds bytes back while more lines are waiting, and a cut mustn't wait for the
+// answers to those.
+fn send_now(edit connection: Connection, text: Str) {
+  claim before Connection.send(_, bytes) { bytes == text.bytes }
+  claim if succeeds { Connection.send.calls.size == 1 }
+  claim if succeeds {
+    after Connection.send returned _ { Connection.flush returned _ }
+  }
+
+  connection.send(text)
+  connection.flush()
+}
+
+pub fn handle_connection(edit connection: Connection) {
+  // Each line gets its own reply, and nothing else is sent.
+  claim before reply_to(_, line) {
+    Connection.read_line.calls.size == reply_to.calls.size + 1
+      and last Connection.read_line returned latest
+      and line == latest
+  }
+
+  claim before send_now(_, text) {
+    reply_to.calls.size == send_now.calls.size + 1
+      and last reply_to returned reply
+      and text == reply.text
+  }
+
+  claim never uses Connection.send except [send_now]
+
+  // No line is read until the reply to the one before has gone out, or after a goodbye.
+  claim before Connection.read_line(_, _) {
+    send_now.calls.size == Connection.read_line.calls.size
+      and send_now never failed
+      and every reply_to returned reply { not reply.is_last }
+  }
+
   var session = Session()
   loop {
     connection.mark_idle()  // A shutdown doesn't wait for a connection that is between requests.
 
     // Other tables' cloth keeps moving while this one works through a backlog of lines.
     if not tasks.yield_now() { fail listener.EndReason.draining }
-    line = connection.read_line(max_line_size)
-
-    // A bad line closes the connection. It may have been a flaw, and grades given without it would
-    // be wrong.
-    command = parse_command(line) else return connection.send("bye bad_line\n")
-    reply = format_answer(session.run(command)) catch refusal {
-      if refusal.ends_connection { return connection.send(format_refusal(refusal)) }
-      format_refusal(refusal)
-    }
-
-    connection.send(reply)
-    connection.flush()  // A cut mustn't wait for the answers to later lines.
+    reply = reply_to(edit session, connection.read_line(max_line_size))
+    send_now(edit connection, reply.text)
+    if reply.is_last { return }
   }
 }
 

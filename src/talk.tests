@@ -40,9 +40,9 @@ test "whatever a table sends, the answers pass the mill's audit" {
   var rng = random.new(4), session = Session(), audit = Audit()
   for _ in 0..500 {
     for line in careless_roll(edit rng) {
-      command = parse_command(line) else panic("not a command: {line}")
-      reply = format_answer(session.run(command)) catch refusal { format_refusal(refusal) }
-      audit.check(line, reply)
+      reply = reply_to(edit session, line)
+      expect not reply.is_last
+      audit.check(line, reply.text)
     }
   }
 

@@ -15,6 +15,7 @@ fn main() {
   check_largest_roll(port)
   check_flaw_quota(port)
   check_backlog_holds_nobody_up(port)
+  check_cut_waits_for_no_later_line(port)
   check_many_tables(port)
 
   // On Windows, :term is a kill.
@@ -61,6 +62,21 @@ fn check_backlog_holds_nobody_up(port: net.Port) {
   if quiet_time * 2 > busy_time {
     panic("a table waited {quiet_time} of a backlog's {busy_time}")
   }
+}
+
+// A simulation can't show this, since work takes no time there.
+fn check_cut_waits_for_no_later_line(port: net.Port) {
+  table = start_largest_roll(port)
+
+  // The first of these orders a cut. They fit in one read, and their answers in one write.
+  start = Clock.monotonic()
+  send(table, List.filled(400, "at 5000"))
+  first = receive(table, 1)
+  cut_time = Clock.monotonic() - start
+  answered = first.count("ok\n")
+  if not first.starts_with("cut ") { panic("no cut was ordered: {first}") }
+  if answered > 200 { panic("a cut waited {cut_time}, for {answered} answers") }
+  _ = receive(table, 400 - answered)
 }
 
 fn check_many_tables(port: net.Port) {
