@@ -1,4 +1,5 @@
 import random
+import ./model { model_plan }
 
 const first = Grade { name: "A", shortest: 300, longest: 600, max_points: 4, price: 100 }
 const second = Grade { name: "B", shortest: 200, longest: 600, max_points: 10, price: 75 }
@@ -44,39 +45,6 @@ test "a short start is scrapped only if that loses less than a whole piece at a 
 test "at the roll's end, a piece is shortened so that the rest isn't waste" {
   expect plan_cuts([first], [], View { last_cut: 0, earliest: 350, table: 700, is_end: true })
     == [400]
-}
-
-// The slow model tries every set of cuts, and shares no code with the planner.
-
-fn model_loss(grades: [Grade], flaws: [Flaw], from: Int, to: Int, may_grow: Bool) -> Int {
-  centimeters = List.filled_by(to - from, i => from + i)
-  var points = 0, top = 1
-  for flaw in flaws {
-    if centimeters.any(cm => flaw.from <= cm < flaw.to) { points += flaw.severity }
-  }
-
-  for grade in grades { top = max(top, grade.price) }
-  var least = top * (to - from)
-  for grade in grades {
-    length = if may_grow { max(to - from, grade.shortest) } else { to - from }
-    if grade.shortest <= length <= grade.longest and points <= grade.max_points {
-      least = min(least, (top - grade.price) * length)
-    }
-  }
-
-  least
-}
-
-// Returns the least loss from `from` on, and the ends of its stretches, as late as they can be.
-fn model_plan(grades: [Grade], flaws: [Flaw], view: View, from: Int) -> (Int, List<Int>) {
-  var best = (model_loss(grades, flaws, from, view.table, not view.is_end), List<Int>())
-  for cut in reverse max(from + 1, view.earliest)..view.table {
-    (later_loss, later_cuts) = model_plan(grades, flaws, view, cut)
-    loss = model_loss(grades, flaws, from, cut, false) + later_loss
-    if loss < best.0 { best = (loss, [cut] + later_cuts) }
-  }
-
-  best
 }
 
 test "the plan is the best of all possible plans" {

@@ -1,4 +1,5 @@
 import random
+import ./model { model_loss, model_plan }
 
 const first = Grade { name: "A", shortest: 3000, longest: 6000, max_points: 8, price: 100 }
 const second = Grade { name: "B", shortest: 1500, longest: 6000, max_points: 20, price: 75 }
@@ -71,6 +72,108 @@ test "on clean cloth no cut is missed, whatever the machine" {
 
     tickets = run_roll(machine, [Grade { ..first, shortest: size, longest: size }], [], length)
     expect tickets.count(ticket => ticket.grade is not none) == length / size
+  }
+}
+
+// A small roll with many flaws, and the distances that a table which keeps its step reports. The
+// last one is the roll's end.
+data Job { machine: Machine, grades: List<Grade>, flaws: List<Flaw>, reports: List<Position> }
+
+fn flawed_job(edit rng: random.Rng, max_sight: Int) -> Job {
+  lead = 1 + rng.below(5)
+  step = 1 + rng.below(max_sight)
+  machine = Machine { gap: lead + step + rng.below(max_sight - step + 1), lead, step }
+  grades = List.filled_by(1 + rng.below(3), i => {
+    shortest = 1 + rng.below(20)
+    longest = shortest + rng.below(3) * rng.below(10)
+    Grade { name: "G{i}", shortest, longest, max_points: rng.below(6), price: 1 + rng.below(9) }
+  })
+
+  flaws = List.filled_by(rng.below(20), _ => {
+    from = rng.below(100)
+    Flaw { from, to: from + 1 + rng.below(2) * rng.below(12), severity: rng.below(8) }
+  })
+
+  var reports = List<Position>(), traveled = 0
+  while traveled < 100 {
+    traveled += if rng.below(2) == 0 { step } else { rng.below(step + 1) }
+    reports.push(traveled)
+  }
+
+  Job { machine, grades, flaws, reports }
+}
+
+// Sends the flaws that have come into view and then the distance, and returns the new tickets.
+fn Job.report(self, edit roll: Roll, index: Int) -> List<Ticket> {
+  traveled = @reports[index]
+  for flaw in @flaws {
+    if roll.traveled <= flaw.from < traveled { expect roll.add_flaw(flaw) == [] }
+  }
+
+  if index < @reports.size - 1 { return roll.advance(traveled) }
+  closing = roll.finish(traveled)
+  if closing.last is some(last) { closing.cuts + [last] } else { closing.cuts }
+}
+
+fn Job.points(self, from: Int, to: Int) -> Int {
+  @flaws.filter(flaw => flaw.from < to and from < flaw.to).sum(flaw => Int(flaw.severity))
+}
+
+test "on flawed cloth, no piece runs past its length or its points and into waste" {
+  var rng = random.new(5), wasted = 0, gambles = 0
+  for _ in 0..1500 {
+    job = flawed_job(edit rng, 25)
+    var roll = Roll(job.machine, copy job.grades)
+    for index in 0..job.reports.size { _ = job.report(edit roll, index) }
+
+    for ticket in roll.ledger.tickets {
+      if ticket.grade is not none { continue }
+      wasted += 1
+      for end in reverse ticket.from + 1..ticket.to {
+        length = end - ticket.from
+        unspoiled = job.grades.filter(grade => job.points(ticket.from, end) <= grade.max_points)
+        if not unspoiled.any(grade => grade.shortest <= length <= grade.longest) { continue }
+
+        // This was its last chance to be a piece. The only excuse for passing that up is that it
+        // could still have grown into a longer grade.
+        expect unspoiled.any(grade => grade.shortest > length)
+        gambles += 1
+        break
+      }
+    }
+  }
+
+  expect wasted > 4000 and gambles > 0
+}
+
+// Unlike the test above, this also catches a piece that only drops to a cheaper grade.
+test "on flawed cloth, each cut of the best plan in sight is ordered once it can't wait" {
+  var rng = random.new(6)
+  for _ in 0..200 {
+    job = flawed_job(edit rng, 7)
+    Machine { gap, lead, step } = job.machine
+    var roll = Roll(job.machine, copy job.grades)
+    for index, table in job.reports {
+      last_cut = roll.ledger.ticketed_to
+      tickets = job.report(edit roll, index)
+      if table == 0 { continue }
+
+      view = View {
+        last_cut,
+        earliest: max(table - gap + lead, last_cut + 1),
+        table,
+        is_end: index == job.reports.size - 1,
+      }
+
+      (least, cuts) = model_plan(job.grades, job.flaws, view, last_cut)
+      if view.is_end {
+        expect tickets.sum(each => model_loss(job.grades, job.flaws, each.from, each.to, false))
+          == least
+      } else {
+        next_knife = table + step - gap
+        expect tickets.map(each => Int(each.to)) == cuts.filter(cut => cut - next_knife < lead)
+      }
+    }
   }
 }
 
