@@ -25,6 +25,14 @@ pub type Roll {
 }
   claim @ledger.ticketed_to <= @traveled
 
+// The cuts that the planner wants at a report, given all of the cloth that can be cut by then.
+pub spec fn Roll.plan_at(self, traveled: Position, is_end: Bool) -> [Position] {
+  last_cut = @ledger.ticketed_to
+  if traveled <= last_cut { return [] }
+  earliest = max(traveled - @machine.gap + @machine.lead, last_cut + 1)
+  plan_cuts(@ledger.grades, @ledger.flaws, View { last_cut, earliest, table: traveled, is_end })
+}
+
 pub fn Roll.new(machine: Machine, take grades: List<Grade>) -> Roll {
   Roll { machine, ledger: Ledger(grades) }
 }
@@ -39,6 +47,10 @@ pub fn Roll.advance(edit self, traveled: Position) -> List<Ticket> {
   claim @traveled == traveled
   claim every ticket in result { can_cut(@machine, traveled, ticket.to) }
   claim @ledger.tickets == old @ledger.tickets + result
+
+  // No planned cut is missed: it's ordered now, or it can still be made a whole step later.
+  claim result.map(ticket => ticket.to) == (old self).plan_at(traveled, false)
+    .filter(cut => not can_cut(@machine, traveled + @machine.step, cut))
 
   @traveled = traveled
   @cut_before(@earliest_cut() + @machine.step, is_end: false)
@@ -59,6 +71,7 @@ pub fn Roll.finish(edit self, length: Position) -> Closing {
   proved require length >= @traveled
   claim every ticket in result.cuts { can_cut(@machine, length, ticket.to) }
   claim @ledger.tickets == old @ledger.tickets + result.tickets()
+  claim result.cuts.map(ticket => ticket.to) == (old self).plan_at(length, true)
   claim @ledger.ticketed_to == length
   claim result.totals.pieces + result.totals.waste == length
   claim is_total_of(result.totals, @ledger.tickets)
@@ -74,6 +87,8 @@ fn Roll.earliest_cut(self) -> Int { @traveled - @machine.gap + @machine.lead }
 fn Roll.cut_before(edit self, limit: Int, is_end: Bool) -> List<Ticket> {
   claim every ticket in result { can_cut(@machine, @traveled, ticket.to) }
   claim @ledger.tickets == old @ledger.tickets + result
+  claim result.map(ticket => ticket.to)
+    == (old self).plan_at(@traveled, is_end).filter(cut => cut < limit)
 
   last_cut = @ledger.ticketed_to
   if last_cut == @traveled { return [] }
