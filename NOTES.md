@@ -27,4 +27,4 @@
 - A distance may repeat but not go back.
 - A blank line, an unknown command or a number out of range is a bad line. It closes the connection, since it may have been a flaw.
 - A connection is closed after an hour of silence, or a minute of it within a line. Repeating `at` keeps it open.
-- After a lost connection, the table starts a new roll, measured from the last cut, and sends that cloth's flaws again before its first `at`.
+- After a lost connection, the table gives its grades again and starts a new roll, measured from the last cut. It sends that cloth's flaws again before its first `at`, and one that lies across the cut from position 0. If the cloth hasn't moved, it then gets the cuts that it would have had. Earlier tickets aren't sent again, and can no longer be corrected.

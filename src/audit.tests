@@ -17,7 +17,7 @@ pub type Audit {
 
 pub fn Audit.new() -> Audit { Audit {} }
 
-fn int(word: Str) -> Int { word.to_int() else panic("not a number: {word}") }
+pub fn int(word: Str) -> Int { word.to_int() else panic("not a number: {word}") }
 
 // Takes one line from the table, and all that the server answered.
 pub fn Audit.check(edit self, command: Str, answer: Str) {

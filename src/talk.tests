@@ -1,5 +1,5 @@
 import random
-import ./audit { Audit }
+import ./audit { Audit, int }
 
 const out_of_turn: List<Text> = ["grade G0 50 60 1", "roll 90 9 9"]
 
@@ -47,4 +47,97 @@ test "whatever a table sends, the answers pass the mill's audit" {
   }
 
   expect audit.rolls_ended == 500
+}
+
+// A careful table, which keeps its own positions from the true start of the roll.
+type Table {
+  setup: List<Text>,
+  session: Session = Session(),
+  origin: Int = 0,                    // where the server's roll starts
+  flaws: List<(Int, Int, Int)> = [],  // start, end and severity
+  cuts: List<Int> = [],
+  tickets: List<Text> = [],
+}
+
+// Returns the lines of the answer that come before its `ok`.
+fn Table.say(edit self, line: Str) -> List<Text> {
+  answer = reply_to(edit @session, line).text.strip_suffix("ok\n") else panic("refused: {line}")
+  answer.lines().map(each => "{each}")
+}
+
+fn Table.hear(edit self, lines: [Text]) {
+  for line in lines {
+    match line.words().list() {
+      ["cut", at] => @cuts.push(@origin + int(at))
+      ["ticket", _, from, to, grade, points] =>
+        @tickets.push("{@origin + int(from)}-{@origin + int(to)} {grade} {points}")
+      else => expect line.starts_with("total ")
+    }
+  }
+}
+
+fn Table.send_flaw(edit self, from: Int, to: Int, severity: Int) {
+  start = max(from, @origin)
+  if start < to {
+    expect @say("flaw {start - @origin} {to - start} {severity}") == []
+  }
+}
+
+// Starts a roll at the last cut that was heard of, as NOTES.md says to.
+fn Table.connect(edit self) {
+  @session = Session()
+  @origin = @cuts.last() else 0
+  for line in copy @setup { expect @say(line) == [] }
+  for (from, to, severity) in copy @flaws { @send_flaw(from, to, severity) }
+}
+
+// Runs the roll that the seed stands for. On a bad network, one answer in ten breaks off after some
+// of its tickets, or before any.
+fn run_table(seed: Int, is_network_bad: Bool) -> Table {
+  var rng = random.new(seed), network = random.new(seed + 1000)
+  step = 1 + rng.below(40)
+  var table = Table {
+    setup: [
+      "grade A {80 + rng.below(40)} 160 {rng.below(5)}",
+      "grade B 50 {50 + rng.below(150)} {rng.below(12)}",
+      "roll {10 + step + rng.below(150)} 10 {step}",
+    ],
+  }
+
+  table.connect()
+  for report in 1..=60 {
+    if rng.below(4) == 0 {
+      from = (report - 1) * step + rng.below(step)
+      (to, severity) = (from + 1 + rng.below(30), rng.below(14))
+      table.flaws.push((from, to, severity))
+      table.send_flaw(from, to, severity)
+    }
+
+    word = if report == 60 { "end" } else { "at" }
+    loop {
+      lines = table.say("{word} {report * step - table.origin}")
+      if not is_network_bad or network.below(10) > 0 {
+        table.hear(lines)
+        break
+      }
+
+      table.hear(lines[..2 * network.below(lines.count(line => line.starts_with("cut ")) + 1)])
+      table.connect()
+    }
+  }
+
+  table
+}
+
+test "a table that keeps reconnecting gets the cuts and grades of one that never did" {
+  var resumed = 0
+  for seed in 0..100 {
+    steady = run_table(seed, is_network_bad: false)
+    broken = run_table(seed, is_network_bad: true)
+    expect broken.cuts == steady.cuts
+    expect broken.tickets == steady.tickets
+    if broken.origin > 0 { resumed += 1 }
+  }
+
+  expect resumed > 80
 }
