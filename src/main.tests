@@ -33,6 +33,13 @@ test "a flaw that's reported after its piece was cut corrects the ticket" with s
   })
 }
 
+test "a flaw that's sent twice counts twice" with scenarios {
+  with_server(() => {
+    expect send("a", "{setup}flaw 10 1 5\nflaw 10 1 5\nend 4000\n")
+      .ends_with("ticket 1 0 4000 B 10\ntotal 4000 0\nok\n")
+  })
+}
+
 test "a command that's out of turn is refused, and the roll goes on" with scenarios {
   with_server(() => {
     expect send("a", "at 1\nflaw 1 1 1\nend 1\n") == "refused no_roll\n".repeat(3)
@@ -82,6 +89,37 @@ test "tables that run at once each get their own roll's answers" with scenarios 
   })
 }
 
+test "a table's roll is untouched by another's grades, flaws and bad lines" with scenarios {
+  with_server(() => {
+    _ = send("a", "{setup}at 6100\n")
+    _ = send("b", "grade Z 50 50 0\nroll 90 9 9\nflaw 0 9000 99\nat 9000\n")
+    expect send("b", "nonsense\n") == "bye bad_line\n"
+    expect send("a", "at 6300\n") == "cut 6000\nticket 1 0 6000 A 0\nok\n"
+  })
+}
+
+fn serve_one_table() -> u8 {
+  _ = listener.serve(
+    "127.0.0.1",
+    8090,
+    listener.Options { ..talk.options, max_connections: 1 },
+    _ => {},
+    connection => talk.handle_connection(edit connection),
+    talk.send_goodbye,
+  )
+  0
+}
+
+test "a full server turns a newcomer away, and not a table whose roll is standing still"
+    with scenarios {
+  scenarios.run(serve_one_table, () => {
+    _ = send("a", setup)
+    wait(5m)
+    expect write_bytes("b", setup, 1m).bytes() == "bye full\n"
+    expect send("a", "at 6300\n") == "cut 6000\nticket 1 0 6000 A 0\nok\n"
+  })
+}
+
 test "each table may give sixteen grades" with scenarios {
   with_server(() => {
     expect send("a", "grade A 300 600 4\r\n".repeat(16)) == "ok\n".repeat(16)
@@ -91,7 +129,7 @@ test "each table may give sixteen grades" with scenarios {
 }
 
 test "a bad line closes the connection" with scenarios {
-  line = each("grade A 600 300 4", "grade A 300 600 4{" ".repeat(300)}")
+  line = each("grade A 600 300 4", "grade A 300 600 4{" ".repeat(300)}", "", "cut 100")
   with_server(() => {
     reply = write_bytes("a", "{line}\ngrade A 300 600 4\n", 1s)
     expect reply.bytes() == "bye bad_line\n"
@@ -99,9 +137,29 @@ test "a bad line closes the connection" with scenarios {
   })
 }
 
+test "a line may have 256 bytes, and no more" with scenarios {
+  ending = each("\n", "\r\n")
+  with_server(() => {
+    expect send("a", "{"grade A 300 600 4".pad_end(256)}{ending}") == "ok\n"
+    expect send("a", "{"grade A 300 600 4".pad_end(257)}{ending}") == "bye bad_line\n"
+  })
+}
+
+test "a line may arrive in parts, but not with a minute between them" with scenarios {
+  with_server(() => {
+    _ = send("a", "{setup}at 63")
+    wait(55s)
+    expect send("a", "00\nat 64") == "cut 6000\nticket 1 0 6000 A 0\nok\n"
+    wait(61s)
+    expect send("a", "") == "bye idle\n"
+  })
+}
+
 test "a roll survives a pause, but not an hour of silence" with scenarios {
   with_server(() => {
     _ = send("a", setup)
+    wait(59m)
+    expect send("a", "at 0\n") == "ok\n"
     wait(59m)
     expect send("a", "at 0\n") == "ok\n"
     wait(61m)

@@ -43,6 +43,7 @@ pub table Refusal | ends_connection: Bool {
 
 // Returns none if the line isn't a command, or has a number that's out of range.
 pub fn parse_command(line: [u8]) -> Command? {
+  claim never panics
   claim if result is some(command) { spells(line, command) }
   claim every command: Command {
     if spells(line, command) { result == command }

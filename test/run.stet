@@ -13,6 +13,7 @@ fn main() {
   if Exec.stream(server, :output)?.next() is none { panic("the server didn't start") }
 
   check_largest_roll(port)
+  check_largest_numbers(port)
   check_flaw_quota(port)
   check_backlog_holds_nobody_up(port)
   check_cut_waits_for_no_later_line(port)
@@ -36,6 +37,21 @@ fn check_largest_roll(port: net.Port) {
   if regrades < 9900 { panic("only {regrades} tickets were corrected") }
   closing = ask(table, ["end 500000"])
   if not closing.ends_with("total 495000 5000\nok\n") { panic("wrong totals: {closing}") }
+}
+
+// The planner's sums aren't proved to fit, so this makes them as large as a table can.
+fn check_largest_numbers(port: net.Port) {
+  table = start_roll(port, [
+    "grade A 50 500000 1000000 1000000",
+    "grade B 500000 500000 1000000 1",
+    "roll 5000 1 4999",
+  ])
+  _ = ask(table, List.filled(20_000, "flaw 0 499900 1000000"))
+  if ask(table, ["at 499999", "end 500000"])
+      != "cut 499900\nticket 1 0 499900 waste 20000000000\nok\n"
+        + "ticket 2 499900 500000 A 0\ntotal 100 499900\nok\n" {
+    panic("the largest numbers went wrong")
+  }
 }
 
 fn check_flaw_quota(port: net.Port) {
