@@ -99,6 +99,7 @@ pub fn Session.run(edit self, command: Command) -> Answer fails Refusal uses not
   }
 
   // A report that doesn't go back is accepted, and the table hears of every ticket that it issues.
+  // Those are for the planned cuts that can't wait another step.
   claim if command is :at(traveled)
       and old @running is some(before)
       and traveled >= before.traveled {
@@ -108,6 +109,8 @@ pub fn Session.run(edit self, command: Command) -> Answer fails Refusal uses not
       and after.traveled == traveled
       and after.ledger.flaws == before.ledger.flaws
       and after.ledger.tickets == before.ledger.tickets + tickets
+      and tickets.map(ticket => ticket.to) == before.plan_at(traveled, false)
+        .filter(cut => not can_cut(before.machine, traveled + before.machine.step, cut))
   }
 
   // The end accounts for all of the cloth, and the next roll inherits nothing.
@@ -115,6 +118,7 @@ pub fn Session.run(edit self, command: Command) -> Answer fails Refusal uses not
     succeeds
       and result is :closed(closing)
       and identical(self, Session {})
+      and closing.cuts.map(ticket => ticket.to) == before.plan_at(length, true)
       and covers(before.ledger.tickets + closing.tickets(), length)
       and is_total_of(closing.totals, before.ledger.tickets + closing.tickets())
   }

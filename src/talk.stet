@@ -57,7 +57,7 @@ fn send_now(edit connection: Connection, text: Str) {
 }
 
 pub fn handle_connection(edit connection: Connection) {
-  // Each line gets its own reply, and nothing else is sent.
+  // Each line gets its own reply.
   claim before reply_to(_, line) {
     Connection.read_line.calls.size == reply_to.calls.size + 1
       and last Connection.read_line returned latest
@@ -77,6 +77,13 @@ pub fn handle_connection(edit connection: Connection) {
     send_now.calls.size == Connection.read_line.calls.size
       and send_now never failed
       and every reply_to returned reply { not reply.is_last }
+  }
+
+  // It only hangs up once it has sent a goodbye.
+  claim if succeeds {
+    send_now.calls.size == Connection.read_line.calls.size
+      and last reply_to returned reply
+      and reply.is_last
   }
 
   var session = Session()
