@@ -14,13 +14,16 @@
 4. No piece is ticketed as waste, or at a cheaper grade, when it qualifies for a better one.
 5. A cut is never ordered in cloth that the table hasn't seen, and an order is never taken back.
 6. One table's lines never change another table's roll.
+7. If a table keeps its step and reports its flaws on time, no piece runs past its length or its points because a cut was missed.
+8. A cut never waits for the answers to later lines.
 
 ## Other rules
 - A cut is ordered at the last report that's sure to leave the cutter its lead, so that as much cloth as possible has been seen.
 - If the cloth moves more than its step between reports, a cut may be missed. It's never ordered late, so a piece that has grown too long for every grade is ticketed as waste.
 - The planner assumes that unseen cloth is clean and that the roll goes on. So a roll's tail may be too short for any grade.
+- For the same reason, it may pass up a short piece to reach a longer, dearer grade, and lose both to a flaw that then comes into view.
 - Of plans that lose the same, the one with the latest cuts wins. Of grades with the same price, the first wins.
-- The first grade's default price is 100, later defaults are rounded up, and a repeated name defaults to its first price.
+- The first grade's default price is 100, later defaults are three quarters of the line before, rounded up, and a repeated name defaults to its first price.
 - A strip of waste can be as short as 1 cm.
 - Flaws may come in any order, and may overlap. One that's sent twice counts twice, and one beyond the roll's end counts for nothing.
 - A late flaw gets a `regrade` for each ticket that it touches, even if only the points change. A flaw can't be reported after `end`.

@@ -55,16 +55,29 @@ A roll can be 5 km long, with 16 grade lines, 20,000 flaws and a gap of 50 m. A 
 ## What's proved
 These hold for every sequence of commands, with the knife's place taken from the table's latest report.
 - Every cut is at least LEAD from the knife, and in cloth that the table has seen. No cut is later moved or taken back.
-- A roll's tickets cover it from start to end with no gap or overlap, and its pieces and waste add up to its length.
-- Every ticket has the points of all the reported flaws that touch it, and never a grade whose length or flaw limits it breaks. It has the dearest grade that it meets, and is waste only if it meets none. A late flaw corrects every ticket that it changes.
-- A refused command changes nothing.
+- At each report, every cut that the planner wants is either ordered, or can still be made a whole STEP later. At `end` they're all ordered. That it wants the right ones is only tested.
+- A roll's tickets cover it from start to end with no gap or overlap. `total` gives the length of those with a grade and then of the waste, and the two add up to the roll's length.
+- Every ticket has the points of all the reported flaws that touch it, and never a grade whose length or flaw limits it breaks. It has the dearest grade that it meets, and is waste only if it meets none.
+- A late flaw gets a `regrade` for each of the roll's tickets that it touches, and for no other. No ticket changes without one.
+- A grade has the price that the table gave, or else the default in NOTES.md.
+- A command is refused only when it's out of turn, goes back or is over a quota, and with the reason that fits. It then changes nothing. A new roll inherits nothing from the last.
+
+These hold for every line that a connection reads.
+- It's run once, as the command whose words and numbers it has. If it spells no command, it gets `bye bad_line`, and no line makes the parser panic.
+- The lines that are sent for it have just the cuts, tickets and totals of that command's answer, in order.
+- Its reply is sent and flushed before the next line is read. No line is read after `bye bad_line` or `bye too_many_flaws`.
+
+The proofs stop at the listener's `read_line`, `send` and `flush`, so they say nothing of how long a reply takes to work out or to arrive. LEAD has to cover that. Apart from the parser's, they don't rule out a panic.
 
 ## What's only tested
-- That the cuts are good ones, and come in time to keep a piece within its lengths. The planner matches a search of all possible plans on small cases. On made-up rolls with 5 m in sight, it earns 92% of what knowing the whole roll would, and about 40% more than cutting every 30 m.
-- Reading and writing the lines. An audit checks 500 random rolls against the rules above, from the lines alone.
-- Default prices, several tables at once, timeouts, shutdown and the largest roll.
+- That the cuts are good ones. The planner matches a search of all possible plans on small cases, and so do the cuts that are ordered along 200 small flawed rolls. On made-up rolls with 5 m in sight, it earns 92% of what knowing the whole roll would, and about 40% more than cutting every 30 m.
+- That a table which keeps its step and reports its flaws on time loses no piece to a missed cut. On 1,500 flawed rolls, cloth that had met a grade became waste only where it could still have grown into a longer grade.
+- That a connection keeps its roll from one line to the next, and that the first of two grades with the same price wins. An audit checks 500 random rolls from their lines alone, with their prices, refusals and regrades.
+- That tables don't disturb each other, though the compiler does check that running a command reaches nothing outside its session.
+- Going on after a lost connection, the limits on a line's size and on positions and points, timeouts, a full server and shutdown.
+- On real sockets: that a cut doesn't wait for a backlog of lines, the largest roll and the largest numbers.
 
-Indexes and arithmetic that aren't proved safe are checked as the program runs, and a failure would close only that table's connection.
+The planner's indexes and sums, and the sum of a ticket's points, are checked as the program runs. A failure would close only that table's connection.
 
 ## The code
-In src/, talk.stet serves a connection, protocol.stet reads and writes its lines, and session.stet runs its commands. planner.stet proposes cuts, roll.stet orders them when they're due, and ledger.stet issues the tickets, with grades.stet and cloth.stet.
+In src/, talk.stet serves a connection, protocol.stet reads and writes its lines, and session.stet runs its commands. planner.stet proposes cuts, roll.stet orders them when they're due, and ledger.stet issues the tickets, with grades.stet and cloth.stet. lines.stet says what each line means, for the claims alone.
