@@ -183,6 +183,33 @@ test "on flawed cloth, each cut of the best plan in sight is ordered once it can
   }
 }
 
+// This knows nothing of how a plan is scored, so it holds the slow model to account too.
+test "cloth that sells at two thirds of the top price, flaws and all, isn't scrapped on a hope" {
+  var rng = random.new(7)
+  for _ in 0..1500 {
+    var job = flawed_job(edit rng, 10)
+    shortest = 1 + rng.below(60)
+    longest = shortest + rng.below(20)
+    job.grades = [
+      Grade { ..first, shortest: 1 + rng.below(longest), max_points: rng.below(6) },
+      Grade { ..second, shortest, longest, max_points: 1000, price: 67 + rng.below(33) },
+    ]
+
+    var roll = Roll(job.machine, copy job.grades)
+    for index in 0..job.reports.size { _ = job.report(edit roll, index) }
+
+    // No run of waste is longer than the cloth in sight, unless the roll ends too soon to sell it.
+    var sold_to = 0
+    for ticket in roll.ledger.tickets {
+      if ticket.grade is not none {
+        sold_to = ticket.to
+      } else if roll.traveled - ticket.from >= shortest {
+        expect ticket.to - sold_to <= job.machine.gap
+      }
+    }
+  }
+}
+
 fn worth(tickets: [Ticket]) -> Int {
   tickets.sum(ticket => (ticket.to - ticket.from) * (ticket.grade?.price else 0))
 }
