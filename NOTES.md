@@ -20,7 +20,8 @@
 ## Other rules
 - A cut is ordered at the last report that's sure to leave the cutter its lead, so that as much cloth as possible has been seen.
 - If the cloth moves more than its step between reports, a cut may be missed. It's never ordered late, so a piece that has grown too long for every grade is ticketed as waste.
-- The planner assumes that unseen cloth is clean and that the roll goes on. So a roll's tail may be too short for any grade.
+- Plans are compared on the cloth up to the table alone. So the start of a piece is only scrapped for a better grade if the cloth that's already in sight pays for it.
+- The planner assumes that a piece which runs on past the table will reach its length. So a roll's tail may be too short for any grade.
 - For the same reason, it may pass up a short piece to reach a longer, dearer grade, and lose both to a flaw that then comes into view.
 - Of plans that lose the same, the one with the latest cuts wins. Of grades with the same price, the first wins.
 - The first grade's default price is 100, later defaults are three quarters of the line before, rounded up, and a repeated name defaults to its first price.

@@ -11,10 +11,11 @@ pub fn model_loss(grades: [Grade], flaws: [Flaw], from: Int, to: Int, may_grow: 
   }
 
   for grade in grades { top = max(top, grade.price) }
-  var least = top * (to - from)
+  length = to - from
+  var least = top * length
   for grade in grades {
-    length = if may_grow { max(to - from, grade.shortest) } else { to - from }
-    if grade.shortest <= length <= grade.longest and points <= grade.max_points {
+    is_long_enough = may_grow or length >= grade.shortest
+    if is_long_enough and length <= grade.longest and points <= grade.max_points {
       least = min(least, (top - grade.price) * length)
     }
   }

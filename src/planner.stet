@@ -1,8 +1,9 @@
 // Chooses cuts for the cloth between the knife and the table.
 //
-// A plan's loss is what it gives up against selling all of the cloth at the top price. The planner
-// finds the plan that loses least, to the centimeter, by working back from the table. It assumes
-// that the cloth beyond the table is clean, and it's asked again each time the cloth moves.
+// A plan's loss is what it gives up against selling all of the cloth up to the table at the top
+// price. The planner finds the plan that loses least, to the centimeter, by working back from the
+// table. It assumes that a stretch which runs on past the table will reach its grade's length, and
+// it's asked again each time the cloth moves.
 import ./cloth { Flaw, Length, Position, max_roll_length }
 import ./grades { Grade }
 
@@ -141,11 +142,10 @@ fn Outlet.best_closed(edit self, window: Window, rest: [Choice], from: Position)
   Choice { end: best.end, loss: best.loss - @loss_per_cm * from }
 }
 
-// Returns the choice of letting a stretch run on past the table. It has to reach the shortest
-// length in the end, so it's charged for that now. Otherwise a cheap grade would always look better
-// than scrapping a short start.
+// Returns the choice of letting a stretch run on past the table. It's only charged for the cloth in
+// sight, as every other choice is, since the rest may lose as much whatever is chosen now.
 fn Outlet.left_open(self, window: Window, from: Position) -> Choice? {
   View { table, is_end, .. } = window.view
   if is_end or not @has_room(window, from, table) { return none }
-  Choice { end: table, loss: @loss_per_cm * max(table - from, @shortest) }
+  Choice { end: table, loss: @loss_per_cm * (table - from) }
 }

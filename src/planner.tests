@@ -37,8 +37,12 @@ test "a short flaw is cut out to save a grade, and a long one is kept at the low
   expect plan_at(500, [Flaw { from: 400, to: 490, severity: 6 }]) == [400]
 }
 
-test "a short start is scrapped only if that loses less than a whole piece at a lower grade" {
-  expect plan_at(201, [Flaw { from: 30, to: 40, severity: 6 }]) == [40]
+test "a short start is scrapped only if the cloth in sight pays for it" {
+  flaws = [Flaw { from: 30, to: 40, severity: 6 }]
+  view = View { last_cut: 0, earliest: 1, table: 160, is_end: false }
+  expect plan_cuts([first, second], flaws, view) == []
+  expect plan_cuts([first, second], flaws, View { ..view, table: 161 }) == [40]
+  expect plan_at(201, flaws) == [40]
   expect plan_at(201, [Flaw { from: 50, to: 60, severity: 6 }]) == [200]
 }
 

@@ -64,7 +64,9 @@ test "a flaw beyond the table isn't acted on, and one beyond the roll's end coun
 test "a roll with a small flaw every 7 m is sold at the second grade, and not scrapped" {
   grades = [Grade { ..first, max_points: 0 }, Grade { ..second, shortest: 3000 }]
   flaws = List.filled_by(42, i => Flaw { from: 700 * (i + 1), to: 700 * (i + 1) + 5, severity: 1 })
-  expect run_roll(usual, grades, flaws, 30_000).all(ticket => ticket.grade?.name == "B")
+  tickets = run_roll(usual, grades, flaws, 30_000)
+  expect tickets.count(ticket => ticket.grade?.name == "B") == 9
+  expect tickets[9..].map(describe) == ["28205-30000 waste"]  // a tail that's too short to sell
 }
 
 test "on clean cloth no cut is missed, whatever the machine" {
