@@ -69,6 +69,13 @@ test "a roll with a small flaw every 7 m is sold at the second grade, and not sc
   expect tickets[9..].map(describe) == ["28205-30000 waste"]  // a tail that's too short to sell
 }
 
+test "a finished piece is cut, and not risked for a longer one at the same price" {
+  grades = [Grade { ..first, longest: 3000 }, Grade { ..first, shortest: 6000 }]
+  hole = Flaw { from: 5000, to: 5010, severity: 99 }
+  expect run_roll(usual, grades, [hole], 8010).map(describe)
+    == ["0-3000 A", "3000-5010 waste", "5010-8010 A"]
+}
+
 test "on clean cloth no cut is missed, whatever the machine" {
   var rng = random.new(2)
   for _ in 0..300 {
