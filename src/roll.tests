@@ -147,11 +147,12 @@ test "on flawed cloth, no piece runs past its length or its points and into wast
       for end in reverse ticket.from + 1..ticket.to {
         length = end - ticket.from
         unspoiled = job.grades.filter(grade => job.points(ticket.from, end) <= grade.max_points)
-        if not unspoiled.any(grade => grade.shortest <= length <= grade.longest) { continue }
+        met = unspoiled.filter(grade => grade.shortest <= length <= grade.longest)
+        sure_price = met.map(grade => Int(grade.price)).max() else continue
 
         // This was its last chance to be a piece. The only excuse for passing that up is that it
-        // could still have grown into a longer grade.
-        expect unspoiled.any(grade => grade.shortest > length)
+        // could still have grown into a longer grade that pays more.
+        expect unspoiled.any(grade => grade.shortest > length and grade.price > sure_price)
         gambles += 1
         break
       }
