@@ -23,7 +23,8 @@
 - Plans are compared on the cloth up to the table alone. So the start of a piece is only scrapped for a better grade if the cloth that's already in sight pays for it.
 - The planner assumes that a piece which runs on past the table will reach its length. So a roll's tail may be too short for any grade.
 - For the same reason, it may pass up a short piece to reach a longer, dearer grade, and lose both to a flaw that then comes into view.
-- Of plans that lose the same, the one with the latest cuts wins. Of grades with the same price, the first wins.
+- Of plans that lose the same, one that makes sure of a piece wins, and then the one with the latest cuts. So a name with two separate ranges of length is mostly cut to the shorter, unless the longer has a higher price.
+- Of grades with the same price, the first wins.
 - The first grade's default price is 100, later defaults are three quarters of the line before, rounded up, and a repeated name defaults to its first price.
 - A strip of waste can be as short as 1 cm.
 - Flaws may come in any order, and may overlap. One that's sent twice counts twice, and one beyond the roll's end counts for nothing.

@@ -32,7 +32,7 @@ Lines are UTF-8 words, and end in LF or CR LF. Numbers are whole. Lengths are in
 
 | The table sends | Meaning |
 |-|-|
-| `grade NAME SHORTEST LONGEST POINTS [PRICE]` | A piece of that length, with at most that many penalty points, may have this grade. Give the grades before each roll, best first. Repeat a name to allow it other lengths. Prices are by length, and only their ratios matter. |
+| `grade NAME SHORTEST LONGEST POINTS [PRICE]` | A piece of that length, with at most that many penalty points, may have this grade. Give the grades before each roll, best first. Repeat a name to allow it other lengths, with a higher price if a longer one is worth waiting for. Prices are by length, and only their ratios matter. |
 | `roll GAP LEAD STEP` | A roll's start is at the table. The knife is GAP further on, the cutter needs LEAD of notice, and the table will report at least every STEP. LEAD + STEP can't exceed GAP. |
 | `flaw POSITION LENGTH SEVERITY` | A flaw, which adds SEVERITY points to every piece that holds any of it. Send it before the `at` that covers its start, and send a running flaw in parts. |
 | `at DISTANCE` | That much cloth has passed the table, so the knife is at DISTANCE − GAP. |

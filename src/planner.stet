@@ -14,8 +14,8 @@ pub data View {
   is_end: Bool,        // whether the roll ends at `table`
 } where last_cut < earliest <= table
 
-// Returns the cuts that lose least. If several plans do, it's the one whose cuts come latest, which
-// keeps pieces long and waste in one strip.
+// Returns the cuts that lose least. If several plans do, it's the one that makes sure of a piece
+// first, and then the one whose cuts come latest, which keeps pieces long and waste in one strip.
 pub fn plan_cuts(grades: [Grade], flaws: [Flaw], view: View) -> List<Position> {
   claim every cut in result { view.earliest <= cut < view.table }
   claim every i in 1..result.size { result[i - 1] < result[i] }
@@ -41,10 +41,22 @@ pub fn plan_cuts(grades: [Grade], flaws: [Flaw], view: View) -> List<Position> {
 }
 
 // Where a stretch ends, and the least that it and all the cloth after it can lose.
-data Choice { end: Int, loss: Int }
+data Choice {
+  end: Int,
+  loss: Int,
+  is_sure: Bool = false,  // whether it's a piece already, with no need of unseen cloth
+}
 
 fn better(a: Choice, b: Choice) -> Choice {
-  if a.loss < b.loss or (a.loss == b.loss and a.end > b.end) { a } else { b }
+  if a.loss != b.loss {
+    return if a.loss < b.loss { a } else { b }
+  }
+
+  if a.is_sure != b.is_sure {
+    return if a.is_sure { a } else { b }
+  }
+
+  if a.end > b.end { a } else { b }
 }
 
 // Each call's `from` has to be before the last call's.
@@ -97,6 +109,7 @@ type Outlet {
   longest: Length,
   max_points: Int,
   loss_per_cm: Int,
+  is_grade: Bool,
   next_end: Int,                  // the farthest end that hasn't been in range yet
   ends: Deque<Choice> = Deque(),  // those that may yet be the best, farthest and best first
 }
@@ -108,6 +121,7 @@ fn outlets_for(grades: [Grade], table: Position) -> List<Outlet> {
     longest: grade.longest,
     max_points: grade.max_points,
     loss_per_cm: top_price - grade.price,
+    is_grade: true,
     next_end: table,
   })
 
@@ -116,6 +130,7 @@ fn outlets_for(grades: [Grade], table: Position) -> List<Outlet> {
     longest: max_roll_length,
     max_points: Int.max_value(),
     loss_per_cm: top_price,
+    is_grade: false,
     next_end: table,
   })
 
@@ -139,7 +154,7 @@ fn Outlet.best_closed(edit self, window: Window, rest: [Choice], from: Position)
 
   while @ends.first() is some(far) and not @has_room(window, from, far.end) { @ends.pop_front() }
   best = try @ends.first()
-  Choice { end: best.end, loss: best.loss - @loss_per_cm * from }
+  Choice { end: best.end, loss: best.loss - @loss_per_cm * from, is_sure: @is_grade }
 }
 
 // Returns the choice of letting a stretch run on past the table. It's only charged for the cloth in
