@@ -72,6 +72,15 @@ test "a price decides between a strip and a lower grade" with scenarios {
   })
 }
 
+test "a grade that's listed after a repeated name doesn't outrank the better ones" with scenarios {
+  grades = "grade A 3000 6000 2\ngrade B 3000 6000 8\ngrade C 3000 6000 20\n"
+    + "grade A 1000 1500 0\ngrade D 3000 6000 99\n"
+  with_server(() => {
+    expect send("a", "{grades}roll 500 50 200\nflaw 0 4000 15\nend 4000\n")
+      == "ok\n".repeat(7) + "ticket 1 0 4000 C 15\ntotal 4000 0\nok\n"
+  })
+}
+
 test "tables that run at once each get their own roll's answers" with scenarios {
   with_server(() => {
     answers = simulate(only: [], () => tasks.map_index(3, i => {
