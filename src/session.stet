@@ -69,6 +69,13 @@ pub fn Session.run(edit self, command: Command) -> Answer fails Refusal uses not
       }
   }
 
+  // Grades come best first, so a new one never outranks an earlier one unless the table prices it.
+  claim if succeeds and command is :grade(line) and line.price is none {
+    (old @next_grades).any(earlier => earlier.name == line.name)
+      or @next_grades.last() is some(grade)
+        and every earlier in old @next_grades { grade.price <= earlier.price }
+  }
+
   claim if succeeds and command is :roll(machine) {
     result is :done
       and @running is some(roll)
