@@ -3,7 +3,7 @@
 ## Open questions about the spec
 - **How does a severity become penalty points?** The spec doesn't say. Here a flaw's severity is its points, whatever its length, and it counts in full against every piece that holds a centimeter of it. A mill that scores long flaws by the meter has its table report them a meter at a time.
 - **Is a grade's limit for a piece, or for each 100 m?** Here it's for a piece, whatever its length.
-- **What is a good cut?** The spec gives no prices, and without them there's no choosing between a lower grade and a strip of waste. So a grade may have a price, and one that has none is worth three quarters of the grade before it.
+- **What is a good cut?** The spec gives no prices, and without them there's no choosing between a lower grade and a strip of waste. So a grade may have a price, and one that has none is worth three quarters of the cheapest grade before it.
 - **How soon is "before the knife"?** The server only knows the distance that it was last told. So the table says how much notice the cutter needs (the lead), which has to cover the network's delay too.
 - **Should a roll outlive its connection?** The spec doesn't ask for it, so nothing is saved.
 
@@ -25,7 +25,7 @@
 - For the same reason, it may pass up a short piece to reach a longer, dearer grade, and lose both to a flaw that then comes into view.
 - Of plans that lose the same, one that makes sure of a piece wins, and then the one with the latest cuts. So a name with two separate ranges of length is mostly cut to the shorter, unless the longer has a higher price.
 - Of grades with the same price, the first wins.
-- The first grade's default price is 100, later defaults are three quarters of the line before, rounded up, and a repeated name defaults to its first price.
+- The first grade's default price is 100, later defaults are three quarters of the cheapest line before, rounded up, and a repeated name defaults to its first price.
 - A strip of waste can be as short as 1 cm.
 - Flaws may come in any order, and may overlap. One that's sent twice counts twice, and one beyond the roll's end counts for nothing.
 - A late flaw gets a `regrade` for each ticket that it touches, even if only the points change. A flaw can't be reported after `end`.

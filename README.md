@@ -59,7 +59,7 @@ These hold for every sequence of commands, with the knife's place taken from the
 - A roll's tickets cover it from start to end with no gap or overlap. `total` gives the length of those with a grade and then of the waste, and the two add up to the roll's length.
 - Every ticket has the points of all the reported flaws that touch it, and never a grade whose length or flaw limits it breaks. It has the dearest grade that it meets, and is waste only if it meets none.
 - A late flaw gets a `regrade` for each of the roll's tickets that it touches, and for no other. No ticket changes without one.
-- A grade has the price that the table gave, or else the default in NOTES.md.
+- A grade has the price that the table gave, or else the default in NOTES.md. A new name's default is never above the price of an earlier grade.
 - A command is refused only when it's out of turn, goes back or is over a quota, and with the reason that fits. It then changes nothing. A new roll inherits nothing from the last.
 
 These hold for every line that a connection reads.

@@ -53,13 +53,14 @@ fn Audit.due_refusal(self, command: Str) -> Text? {
 }
 
 fn Audit.usual_price(self, name: Str) -> Int {
-  var price = 100
+  if @limits.is_empty() { return 100 }
+  var lowest = Int.max_value()
   for each in @limits {
     if each.name == name { return each.price }
-    price = each.price - each.price / 4
+    lowest = min(lowest, each.price - each.price / 4)
   }
 
-  price
+  lowest
 }
 
 fn Audit.hear_table(edit self, line: Str) {

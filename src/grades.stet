@@ -41,15 +41,16 @@ pub fn best_grade(grades: [Grade], length: Int, points: Int) -> Grade? {
   grades.filter(grade => grade.allows(length, points)).min_by(grade => -grade.price)
 }
 
-// A name that comes again keeps its first price. A new one is worth three quarters of the line
-// before it, rounded up, or 100 if there's none.
+// A name that comes again keeps its first price. A new one is worth three quarters of the cheapest
+// line before it, rounded up, or 100 if there's none.
 pub spec fn is_default_price(price: Int, earlier: [Grade], name: Str) -> Bool {
   if earlier.find_where(grade => grade.name == name) is some(first) {
     price == earlier[first].price
-  } else if earlier.last() is some(previous) {
-    4 * (price - 1) < 3 * previous.price <= 4 * price
-  } else {
+  } else if earlier.is_empty() {
     price == 100
+  } else {
+    earlier.any(grade => 3 * grade.price <= 4 * price)
+      and every grade in earlier { 4 * (price - 1) < 3 * grade.price }
   }
 }
 
@@ -58,6 +59,6 @@ pub fn default_price(earlier: [Grade], name: Str) -> Price {
   claim is_default_price(result, earlier, name)
 
   if earlier.first_where(grade => grade.name == name) is some(namesake) { return namesake.price }
-  previous = earlier.last() else return 100
-  (previous.price * 3).ceil_div(4)
+  cheapest = earlier.min_by(grade => grade.price) else return 100
+  (cheapest.price * 3).ceil_div(4)
 }

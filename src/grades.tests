@@ -21,10 +21,11 @@ test "of two grades with the same price, the first wins" {
   expect name_for([Grade { ..second, price: 100 }, first], 400, 0) == "B"
 }
 
-test "a grade without a price is worth three quarters of the one before it" {
+test "a grade without a price is worth three quarters of the cheapest before it" {
   expect default_price([], "A") == 100
   expect default_price([first], "B") == 75
   expect default_price([first, second], "C") == 57
+  expect default_price([first, second, first], "C") == 57
   expect default_price([first, second], "A") == 100
   expect default_price([Grade { ..first, price: 1 }], "B") == 1
 }
