@@ -46,6 +46,7 @@ fn reply_to(edit session: Session, line: [u8]) -> Reply {
 // `send` alone holds bytes back while more lines are waiting, and a cut mustn't wait for the
 // answers to those.
 fn send_now(edit connection: Connection, text: Str) {
+  claim never uses network.io except [Connection.send, Connection.flush]
   claim before Connection.send(_, bytes) { bytes == text.bytes }
   claim if succeeds { Connection.send.calls.size == 1 }
   claim if succeeds {
@@ -70,6 +71,8 @@ pub fn handle_connection(edit connection: Connection) {
       and text == reply.text
   }
 
+  // Nothing else reaches the socket, so no line is skipped and none is slipped in.
+  claim never uses network.io except [send_now, Connection.read_line]
   claim never uses Connection.send except [send_now]
 
   // No line is read until the reply to the one before has gone out, or after a goodbye.
