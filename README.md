@@ -1,6 +1,6 @@
 # Where to Cut the Cloth
 
-A TCP server that reads flaws from moving wool cloth, and returns cut positions and grades before each spot passes the knife. Looking only at the cloth between the inspection table and the knife, it keeps a flaw, ends a piece early or cuts out a strip, whichever loses least.
+A TCP server that reads flaws from moving wool cloth, and returns cut positions and grades before each spot passes the knife. Looking only at the cloth between the inspection table and the knife, it keeps a flaw, ends a piece early or cuts out a strip, whichever loses least on that cloth.
 
     stet build
     tmp/main --listen 127.0.0.1:9000
@@ -50,10 +50,12 @@ Each line is answered by any number of the first four below, and then by one of 
 | `refused REASON` | The line changed nothing: `no_grades`, `too_many_grades`, `no_roll`, `roll_running` or `moved_back`. |
 | `bye REASON` | The connection is closing, and its roll is lost: `bad_line`, `too_many_flaws`, `idle`, `full` or `shutting_down`. The last three come unasked. |
 
+A `cut` and its `ticket` are sent together. The table should act on a cut only once it has both, so that a lost connection leaves no piece without a ticket. It should also stop the cloth before it has moved LEAD past a report that's still unanswered, since the answer may hold a cut there.
+
 A roll can be 5 km long, with 16 grade lines, 20,000 flaws and a gap of 50 m. A grade's shortest piece is at least 50 cm, and its name has at most 32 bytes. Points and prices go up to 1,000,000, and a line up to 256 bytes. A report takes about 20 µs with a 5 m gap and three grades, and 1 to 3 ms at those limits.
 
 ## What's proved
-These hold for every sequence of commands, with the knife's place taken from the table's latest report.
+These hold for every sequence of commands, with the knife's place taken from the report that's being answered, even if a later one has already arrived.
 - Every cut is at least LEAD from the knife, and in cloth that the table has seen. No cut is later moved or taken back.
 - At each report, every cut that the planner wants is either ordered, or can still be made a whole STEP later. At `end` they're all ordered. That it wants the right ones is only tested.
 - A roll's tickets cover it from start to end with no gap or overlap. `total` gives the length of those with a grade and then of the waste, and the two add up to the roll's length.
@@ -65,13 +67,14 @@ These hold for every sequence of commands, with the knife's place taken from the
 These hold for every line that a connection reads.
 - It's run once, as the command whose words and numbers it has. If it spells no command, it gets `bye bad_line`, and no line makes the parser panic.
 - The lines that are sent for it have just the cuts, tickets and totals of that command's answer, in order.
-- Its reply is sent and flushed before the next line is read. No line is read after `bye bad_line` or `bye too_many_flaws`.
+- Its reply is sent and flushed before the next line is read, and no line is skipped. No line is read after `bye bad_line` or `bye too_many_flaws`.
 
 The proofs stop at the listener's `read_line`, `send` and `flush`, so they say nothing of how long a reply takes to work out or to arrive. LEAD has to cover that. Apart from the parser's, they don't rule out a panic.
 
 ## What's only tested
-- That the cuts are good ones. The planner matches a search of all possible plans on small cases, and so do the cuts that are ordered along 200 small flawed rolls. On made-up rolls with 5 m in sight, it earns 92% of what knowing the whole roll would, and about 40% more than cutting every 30 m.
-- That a table which keeps its step and reports its flaws on time loses no piece to a missed cut. On 1,500 flawed rolls, cloth that had met a grade became waste only where it could still have grown into a longer grade.
+- That the cuts are good ones. The planner matches a search of all possible plans on small cases, and so do the cuts that are ordered along 200 small flawed rolls. On made-up rolls with the example's grades, a flaw every 8 m and 5 m in sight, it earns 92% of what knowing the whole roll would, and about 40% more than cutting every 30 m. With other grades on poor cloth it can earn less than fixed cuts, as NOTES.md explains.
+- That cloth isn't scrapped strip after strip. On 1,500 rolls where a grade at two thirds of the top price or more takes any flaws, no run of waste was longer than the gap, except near the roll's end.
+- That a table which keeps its step and reports its flaws on time loses no piece to a missed cut. On 1,500 flawed rolls, cloth that had met a grade became waste only where it could still have grown into a longer, dearer grade.
 - That a connection keeps its roll from one line to the next, and that the first of two grades with the same price wins. An audit checks 500 random rolls from their lines alone, with their prices, refusals and regrades.
 - That tables don't disturb each other, though the compiler does check that running a command reaches nothing outside its session.
 - Going on after a lost connection, the limits on a line's size and on positions and points, timeouts, a full server and shutdown.
