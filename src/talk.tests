@@ -141,3 +141,64 @@ test "a table that keeps reconnecting gets the cuts and grades of one that never
 
   expect resumed > 80
 }
+
+// Runs a roll past a table that reports every 2 m, and returns its `ticket` and `total` lines. A
+// flaw is its position, length and severity.
+fn tickets_for(grades: [Text], flaws: [(Int, Int, Int)], length: Int) -> List<Text> {
+  var table = Table { setup: grades + ["roll 500 50 200"] }, lines = List<Text>()
+  table.connect()
+  for seen in 0..length by 200 {
+    for (from, size, severity) in flaws {
+      if seen <= from < seen + 200 { table.send_flaw(from, from + size, severity) }
+    }
+
+    if seen + 200 <= length { lines.append(table.say("at {seen + 200}")) }
+  }
+
+  (lines + table.say("end {length}")).filter(line => not line.starts_with("cut "))
+}
+
+test "a roll that a damaged roller marked is mostly sold, even at a low price" {
+  marks = List.filled_by(42, i => (700 * (i + 1), 1, 1))
+  lines = tickets_for(["grade A 3000 6000 0 100", "grade B 3000 6000 40 30"], marks, 30_000)
+
+  var is_after_waste = false
+  for line in lines {
+    match line.words().list() {
+      ["ticket", _, from, _, grade, _] => {
+        if is_after_waste and grade == "waste" { expect int(from) > 27_000 }
+        is_after_waste = grade == "waste"
+      }
+      ["total", sold, _] => expect int(sold) >= 21_000
+      else => panic("not a ticket: {line}")
+    }
+  }
+}
+
+test "after a lost bet on a longer grade, the piece between two holes is cut" {
+  grades: List<Text> = ["grade L 6000 6000 8 100", "grade S 3000 3000 8 75"]
+  expect tickets_for(grades, [(5000, 10, 99), (10_000, 10, 99)], 15_000) == [
+    "ticket 1 0 5010 waste 99",
+    "ticket 2 5010 8010 S 0",
+    "ticket 3 8010 10010 waste 99",
+    "ticket 4 10010 13010 S 0",
+    "ticket 5 13010 15000 waste 0",
+    "total 6000 9000",
+  ]
+}
+
+const usual_grades: List<Text> = ["grade A 3000 6000 8", "grade B 1500 6000 20"]
+
+test "after waste, a stretch still waits for a dearer grade when that risks nothing" {
+  expect tickets_for(usual_grades, [(1000, 30, 99)], 7030)
+    == ["ticket 1 0 1030 waste 99", "ticket 2 1030 7030 A 0", "total 6000 1030"]
+}
+
+test "waste follows waste where no piece can start" {
+  expect tickets_for(usual_grades, [(1000, 30, 99), (2000, 30, 99)], 6030) == [
+    "ticket 1 0 1030 waste 99",
+    "ticket 2 1030 2030 waste 99",
+    "ticket 3 2030 6030 A 0",
+    "total 4000 2030",
+  ]
+}
