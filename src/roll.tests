@@ -220,6 +220,61 @@ test "cloth that sells at two thirds of the top price, flaws and all, isn't scra
   }
 }
 
+// Whether any piece that starts at `from`, and ends at `first_end` or later, would meet a grade.
+fn Job.has_piece(self, from: Int, first_end: Int) -> Bool {
+  length = @reports[@reports.size - 1]
+  for grade in @grades {
+    for end in max(from + grade.shortest, first_end)..=min(from + grade.longest, length) {
+      if @points(from, end) <= grade.max_points { return true }
+    }
+  }
+
+  false
+}
+
+// This judges with hindsight, and knows nothing of plans or prices.
+test "waste never follows waste where a piece could have started instead" {
+  var rng = random.new(8), repeats = 0
+  for _ in 0..1500 {
+    job = flawed_job(edit rng, 25)
+    var roll = Roll(job.machine, copy job.grades)
+    for index in 0..job.reports.size { _ = job.report(edit roll, index) }
+
+    tickets = roll.ledger.tickets
+    for i in 1..tickets.size {
+      if tickets[i - 1].grade is none and tickets[i].grade is none {
+        expect not job.has_piece(tickets[i].from, first_end: 0)
+        repeats += 1
+      }
+    }
+  }
+
+  expect repeats > 500
+}
+
+test "once a late flaw makes the last piece waste, the next isn't lost if it can still be cut" {
+  var rng = random.new(9), saved = 0
+  for _ in 0..1500 {
+    job = flawed_job(edit rng, 25)
+    Machine { gap, lead, step } = job.machine
+    var roll = Roll(job.machine, copy job.grades), is_due = false
+    for index in 0..job.reports.size {
+      if roll.ledger.tickets.last() is some(last) and last.grade is not none and rng.below(4) == 0 {
+        is_due = job.has_piece(last.to, first_end: roll.traveled + step - gap + lead)
+        _ = roll.add_flaw(Flaw { from: last.from, to: last.to, severity: 99 })
+      }
+
+      if job.report(edit roll, index).first() is some(next) and is_due {
+        expect next.grade is not none
+        is_due = false
+        saved += 1
+      }
+    }
+  }
+
+  expect saved > 1000
+}
+
 fn worth(tickets: [Ticket]) -> Int {
   tickets.sum(ticket => (ticket.to - ticket.from) * (ticket.grade?.price else 0))
 }
