@@ -2,9 +2,7 @@
 
 ## Open questions about the spec
 - **Can the table stop the cloth when an answer is late?** The server only knows the distance in the line that it's answering. So the table says how much notice the cutter needs (the lead), which has to cover the network's delay too. After a longer stall, a cut can arrive behind the knife, and its ticket then describes a piece that was never cut. README.md asks the table to stop the cloth in that case. If it can't, the protocol needs a line for a cut that wasn't made.
-- **May the server bet on cloth that it hasn't seen?** Here it does, in two ways. Each pays on fairly clean cloth, and can lose a whole roll of poor cloth. The alternative is never to give up cloth that can be sold, which earns less on good rolls.
-  - It passes up a finished piece to reach a longer, dearer grade. With 60 m at 100 and 30 m at 75, that earns a fifth more than cutting every 30 m if there's a flaw every 20 m, and a third less if there's one every 8 m.
-  - It scraps a flawed start to reach a better grade. If the grade that it gives up is worth less than half of the top price, that can go on at every flaw.
+- **Should a stretch that's already spoiled be cut off at once?** The limit on bets only binds after a ticket for waste. Until a spoiled stretch is cut, the server can keep putting that cut off, to start a better grade after the latest flaw. With `grade A 3000 6000 0 100`, `grade B 3000 6000 40 30`, `roll 500 50 200`, a hole at 10 m and a 1-point mark every 2 m, a 300 m roll is one strip of waste, though most of it would sell as B. It takes a cheap grade, and flaws so close that a new one is always in sight. Here that counts as a single bet, which the limit allows. Ending the strip where a piece could first start would stop it, but would change cuts on other rolls too.
 - **Does the table know a roll's length in advance?** Here it doesn't say, so a clean 70 m roll with pieces of 15 to 60 m becomes 60 m and 10 m of waste. Given the length, the server could sell all of it.
 - **How does a severity become penalty points?** The spec doesn't say. Here a flaw's severity is its points, whatever its length, and it counts in full against every piece that holds a centimeter of it. A mill that scores long flaws by the meter has its table report them a meter at a time. But a flaw that's sent in parts only because it was still passing the table also counts once for each part. To count it once, the protocol would need a way to extend a flaw.
 - **Is a grade's limit for a piece, or for each 100 m?** Here it's for a piece, whatever its length.
@@ -20,6 +18,7 @@
 6. One table's lines never change another table's roll.
 7. If a table keeps its step and reports its flaws on time, no piece runs past its length or its points because a cut was missed.
 8. A cut never waits for the answers to later lines.
+9. If a table keeps its step and reports its flaws on time, waste never follows waste where a piece could have started instead.
 
 ## Other rules
 - A cut is ordered at the last report that's sure to leave the cutter its lead, so that as much cloth as possible has been seen.
@@ -27,6 +26,7 @@
 - Plans are compared on the cloth up to the table alone. So the start of a piece is only scrapped for a better grade if the cloth that's already in sight pays for it.
 - The planner assumes that a piece which runs on past the table will reach its length. So a roll's tail may be too short for any grade.
 - For the same reason, it may pass up a finished piece to reach a longer grade, but only a dearer one.
+- A stretch that follows waste takes the best of the choices that README.md's limit on bets leaves it. A bet on the stretch before is weighed as if there were no limit.
 - Of plans that lose the same, one that makes sure of a piece wins, and then the one with the latest cuts. So a name with two separate ranges of length is mostly cut to the shorter, unless the longer has a higher price.
 - Of grades with the same price, the first wins.
 - The first grade's default price is 100, later defaults are three quarters of the cheapest line before, rounded up, and a repeated name defaults to its first price.
@@ -36,4 +36,4 @@
 - A distance may repeat but not go back.
 - A blank line, an unknown command or a number out of range is a bad line. It closes the connection, since it may have been a flaw.
 - A connection is closed after an hour of silence, or a minute of it within a line. Repeating `at` keeps it open.
-- After a lost connection, the table gives its grades again and starts a new roll, measured from the last cut whose ticket arrived. It sends that cloth's flaws again before its first `at`, and one that lies across the cut from position 0. If the cloth hasn't moved, it then gets the cuts that it would have had. Earlier tickets aren't sent again, and can no longer be corrected.
+- After a lost connection, the table gives its grades again and starts a new roll, measured from the last cut whose ticket arrived. It sends that cloth's flaws again before its first `at`, and one that lies across the cut from position 0. If the cloth hasn't moved, it then gets the cuts that it would have had, unless that ticket was waste: the new roll's first stretch may bet, so its cuts may differ. Earlier tickets aren't sent again, and can no longer be corrected.

@@ -1,6 +1,6 @@
 # Where to Cut the Cloth
 
-A TCP server that reads flaws from moving wool cloth, and returns cut positions and grades before each spot passes the knife. Looking only at the cloth between the inspection table and the knife, it keeps a flaw, ends a piece early or cuts out a strip, whichever loses least on that cloth.
+A TCP server that reads flaws from moving wool cloth, and returns cut positions and grades before each spot passes the knife. Looking only at the cloth between the inspection table and the knife, it keeps a flaw, ends a piece early or cuts out a strip, whichever loses least on that cloth, within a limit on bets.
 
     stet build
     tmp/main --listen 127.0.0.1:9000
@@ -26,6 +26,11 @@ The first two flaws are kept. The third would cost the piece its grade, so the p
     ticket 3 7500 7530 waste 99
     ticket 4 7530 9500 B 0
     total 9470 30
+
+## Bets on unseen cloth
+The server may scrap a flawed start to reach a better grade, or pass up a finished piece to reach a longer, dearer one. That pays on good rolls, and it has one limit: **it doesn't bet straight after waste.** When the roll's last ticket is waste, as it stands after any regrade, the next stretch becomes a piece if any piece that starts there would meet a grade. It may wait for a longer or dearer grade, but it never lets its last piece go by.
+
+A roll's first stretch, and one that follows a piece, may bet. So single bets can still be lost, and on closely flawed cloth one lost bet can be a very long strip, as NOTES.md explains.
 
 ## The protocol
 Lines are UTF-8 words, and end in LF or CR LF. Numbers are whole. Lengths are in centimeters, and positions count from the start of the roll.
@@ -72,7 +77,8 @@ These hold for every line that a connection reads.
 The proofs stop at the listener's `read_line`, `send` and `flush`, so they say nothing of how long a reply takes to work out or to arrive. LEAD has to cover that. Apart from the parser's, they don't rule out a panic.
 
 ## What's only tested
-- That the cuts are good ones. The planner matches a search of all possible plans on small cases, and so do the cuts that are ordered along 200 small flawed rolls. On made-up rolls with the example's grades, a flaw every 8 m and 5 m in sight, it earns 92% of what knowing the whole roll would, and about 40% more than cutting every 30 m. With other grades on poor cloth it can earn less than fixed cuts, as NOTES.md explains.
+- That the cuts are good ones. The planner matches a search of all possible plans on small cases, and so do the cuts that are ordered along 200 small flawed rolls. On made-up rolls with the example's grades, a flaw every 8 m and 5 m in sight, it earns 92% of what knowing the whole roll would, and about 40% more than cutting every 30 m. With other grades on poor cloth, lost bets can make it earn less than fixed cuts.
+- The limit on bets. On 3,000 flawed rolls from tables that keep their step and report on time, waste never followed waste where a piece could have started. On 1,500 more, a piece that could still be cut wasn't lost after a regrade to waste.
 - That cloth isn't scrapped strip after strip. On 1,500 rolls where a grade at two thirds of the top price or more takes any flaws, no run of waste was longer than the gap, except near the roll's end.
 - That a table which keeps its step and reports its flaws on time loses no piece to a missed cut. On 1,500 flawed rolls, cloth that had met a grade became waste only where it could still have grown into a longer, dearer grade.
 - That a connection keeps its roll from one line to the next, and that the first of two grades with the same price wins. An audit checks 500 random rolls from their lines alone, with their prices, refusals and regrades.

@@ -4,18 +4,24 @@
 // price. The planner finds the plan that loses least, to the centimeter, by working back from the
 // table. It assumes that a stretch which runs on past the table will reach its grade's length, and
 // it's asked again each time the cloth moves.
+//
+// That assumption lets it bet on unseen cloth, and poor cloth can lose the same bet all along a
+// roll. So a stretch that follows waste may not bet.
 import ./cloth { Flaw, Length, Position, max_roll_length }
 import ./grades { Grade }
 
 pub data View {
-  last_cut: Position,  // where the stretch that's under the knife began
-  earliest: Position,  // the first place where the knife can still cut
-  table: Position,     // how far the table has seen
-  is_end: Bool,        // whether the roll ends at `table`
-} where last_cut < earliest <= table
+  last_cut: Position,       // where the stretch that's under the knife began
+  earliest: Position,       // the first place where the knife can still cut
+  next_earliest: Position,  // the same at the next report, if that comes a whole step later
+  table: Position,          // how far the table has seen
+  is_end: Bool,             // whether the roll ends at `table`
+  is_after_waste: Bool,     // whether the stretch that ends at `last_cut` is waste
+} where last_cut < earliest <= next_earliest <= table
 
-// Returns the cuts that lose least. If several plans do, it's the one that makes sure of a piece
-// first, and then the one whose cuts come latest, which keeps pieces long and waste in one strip.
+// Returns the cuts that lose least, with no bet straight after waste. If several plans do, it's the
+// one that makes sure of a piece first, and then the one whose cuts come latest, which keeps pieces
+// long and waste in one strip.
 pub fn plan_cuts(grades: [Grade], flaws: [Flaw], view: View) -> List<Position> {
   claim every cut in result { view.earliest <= cut < view.table }
   claim every i in 1..result.size { result[i - 1] < result[i] }
@@ -23,17 +29,20 @@ pub fn plan_cuts(grades: [Grade], flaws: [Flaw], view: View) -> List<Position> {
   window = Window(flaws, view)
   var outlets = outlets_for(grades, view.table)
 
-  // The best way to go on from a cut at each place, starting with `earliest`.
-  var rest = List.filled(view.table - view.earliest + 1, Choice { end: view.table, loss: 0 })
+  // The best ways to go on from a cut at each place, starting with `earliest`.
+  at_table = Best { overall: Choice { end: view.table, loss: 0 }, piece: none }
+  var rest = List.filled(view.table - view.earliest + 1, at_table)
   for from in reverse view.earliest..view.table {
-    rest[from - view.earliest] = best_choice(edit outlets, window, rest, from)
+    rest[from - view.earliest] = best_choices(edit outlets, window, rest, from)
   }
 
-  var cuts = List<Position>(), next = best_choice(edit outlets, window, rest, view.last_cut).end
+  first = best_choices(edit outlets, window, rest, view.last_cut)
+  var next = first.choose(outlets, window, view.last_cut, view.is_after_waste)
+  var cuts = List<Position>()
   for at in view.earliest..view.table {
-    if at == next {
+    if at == next.end {
       cuts.push(at)
-      next = rest[at - view.earliest].end
+      next = rest[at - view.earliest].choose(outlets, window, at, is_after_waste: not next.is_sure)
     }
   }
 
@@ -47,7 +56,8 @@ data Choice {
   is_sure: Bool = false,  // whether it's a piece already, with no need of unseen cloth
 }
 
-fn better(a: Choice, b: Choice) -> Choice {
+fn better(known: Choice?, b: Choice) -> Choice {
+  a = known else return b
   if a.loss != b.loss {
     return if a.loss < b.loss { a } else { b }
   }
@@ -59,15 +69,45 @@ fn better(a: Choice, b: Choice) -> Choice {
   if a.end > b.end { a } else { b }
 }
 
+// The best of all the choices for a stretch, and the best of those that are sure.
+data Best { overall: Choice, piece: Choice? }
+
 // Each call's `from` has to be before the last call's.
-fn best_choice(edit outlets: [Outlet], window: Window, rest: [Choice], from: Position) -> Choice {
+fn best_choices(edit outlets: [Outlet], window: Window, rest: [Best], from: Position) -> Best {
   var best = Choice { end: window.view.table, loss: Int.max_value() }  // Waste always beats this.
+  var piece: Choice? = none
   for edit outlet in outlets {
-    if outlet.best_closed(window, rest, from) is some(choice) { best = better(best, choice) }
+    if outlet.best_closed(window, rest, from) is some(choice) {
+      if choice.is_sure { piece = better(piece, choice) } else { best = better(best, choice) }
+    }
+
     if outlet.left_open(window, from) is some(choice) { best = better(best, choice) }
   }
 
-  best
+  Best { overall: better(piece, best), piece }
+}
+
+// After waste, a stretch is only scrapped if it can't become a piece. It may run on past the table
+// while it has no piece to lose, or has one that can still be cut at the next report.
+fn Best.choose(
+  self,
+  outlets: [Outlet],
+  window: Window,
+  from: Position,
+  is_after_waste: Bool,
+) -> Choice {
+  if not is_after_waste { return @overall }
+
+  var best = @piece
+  if @piece is none or outlets.any(outlet => outlet.has_later_piece(window, from)) {
+    for outlet in outlets {
+      if outlet.is_grade and outlet.left_open(window, from) is some(choice) {
+        best = better(best, choice)
+      }
+    }
+  }
+
+  best else @overall
 }
 
 // The flaws as running totals, which give any stretch's points in one subtraction.
@@ -141,12 +181,18 @@ fn Outlet.has_room(self, window: Window, from: Int, to: Int) -> Bool {
   to - from <= @longest and window.points(from, to) <= @max_points
 }
 
+// Whether the stretch has a piece of this grade in sight, whose cut can wait for the next report.
+fn Outlet.has_later_piece(self, window: Window, from: Position) -> Bool {
+  end = max(from + @shortest, window.view.next_earliest)
+  @is_grade and end <= window.view.table and @has_room(window, from, end)
+}
+
 // Returns the best end in sight for a stretch that starts at `from`.
-fn Outlet.best_closed(edit self, window: Window, rest: [Choice], from: Position) -> Choice? {
+fn Outlet.best_closed(edit self, window: Window, rest: [Best], from: Position) -> Choice? {
   earliest = window.view.earliest
   while @next_end >= max(from + @shortest, earliest) {
     // This counts the stretch's loss from position 0, so that it holds for any start.
-    loss = @loss_per_cm * @next_end + rest[@next_end - earliest].loss
+    loss = @loss_per_cm * @next_end + rest[@next_end - earliest].overall.loss
     while @ends.last() is some(other) and other.loss > loss { @ends.pop_back() }
     @ends.push_back(Choice { end: @next_end, loss })
     @next_end -= 1

@@ -29,8 +29,15 @@ pub type Roll {
 pub spec fn Roll.plan_at(self, traveled: Position, is_end: Bool) -> [Position] {
   last_cut = @ledger.ticketed_to
   if traveled <= last_cut { return [] }
-  earliest = max(traveled - @machine.gap + @machine.lead, last_cut + 1)
-  plan_cuts(@ledger.grades, @ledger.flaws, View { last_cut, earliest, table: traveled, is_end })
+  knife = traveled - @machine.gap
+  plan_cuts(@ledger.grades, @ledger.flaws, View {
+    last_cut,
+    earliest: max(knife + @machine.lead, last_cut + 1),
+    next_earliest: max(knife + @machine.step + @machine.lead, last_cut + 1),
+    table: traveled,
+    is_end,
+    is_after_waste: @ledger.tickets.last() is some(last) and last.grade is none,
+  })
 }
 
 pub fn Roll.new(machine: Machine, take grades: List<Grade>) -> Roll {
@@ -92,7 +99,14 @@ fn Roll.cut_before(edit self, limit: Int, is_end: Bool) -> List<Ticket> {
 
   last_cut = @ledger.ticketed_to
   if last_cut == @traveled { return [] }
-  view = View { last_cut, earliest: max(@earliest_cut(), last_cut + 1), table: @traveled, is_end }
+  view = View {
+    last_cut,
+    earliest: max(@earliest_cut(), last_cut + 1),
+    next_earliest: max(@earliest_cut() + @machine.step, last_cut + 1),
+    table: @traveled,
+    is_end,
+    is_after_waste: @ledger.tickets.last() is some(last) and last.grade is none,
+  }
 
   var tickets = List<Ticket>()
   for cut in plan_cuts(@ledger.grades, @ledger.flaws, view) {

@@ -1,5 +1,5 @@
 import random
-import ./model { model_loss, model_plan }
+import ./model { model_choice, model_cuts, model_loss }
 
 const first = Grade { name: "A", shortest: 3000, longest: 6000, max_points: 8, price: 100 }
 const second = Grade { name: "B", shortest: 1500, longest: 6000, max_points: 20, price: 75 }
@@ -171,21 +171,26 @@ test "on flawed cloth, each cut of the best plan in sight is ordered once it can
     var roll = Roll(job.machine, copy job.grades)
     for index, table in job.reports {
       last_cut = roll.ledger.ticketed_to
+      is_after_waste = last_cut > 0 and roll.ledger.tickets.last()?.grade is none
       tickets = job.report(edit roll, index)
       if table == 0 { continue }
 
       view = View {
         last_cut,
         earliest: max(table - gap + lead, last_cut + 1),
+        next_earliest: max(table + step - gap + lead, last_cut + 1),
         table,
         is_end: index == job.reports.size - 1,
+        is_after_waste,
       }
 
-      (least, cuts) = model_plan(job.grades, job.flaws, view, last_cut)
       if view.is_end {
+        (least, _) =
+          model_choice(job.grades, job.flaws, view, last_cut, may_bet: not is_after_waste)
         expect tickets.sum(each => model_loss(job.grades, job.flaws, each.from, each.to, false))
           == least
       } else {
+        cuts = model_cuts(job.grades, job.flaws, view)
         next_knife = table + step - gap
         expect tickets.map(each => Int(each.to)) == cuts.filter(cut => cut - next_knife < lead)
       }
@@ -235,7 +240,7 @@ fn Job.has_piece(self, from: Int, first_end: Int) -> Bool {
 // This judges with hindsight, and knows nothing of plans or prices.
 test "waste never follows waste where a piece could have started instead" {
   var rng = random.new(8), repeats = 0
-  for _ in 0..1500 {
+  for _ in 0..3000 {
     job = flawed_job(edit rng, 25)
     var roll = Roll(job.machine, copy job.grades)
     for index in 0..job.reports.size { _ = job.report(edit roll, index) }
@@ -295,7 +300,15 @@ test "with 5 m in sight, a mill's rolls earn nearly what hindsight would, and fa
     flaws = mill_flaws(edit rng, length)
     earned += worth(run_roll(usual, [first, second], flaws, length))
 
-    whole = View { last_cut: 0, earliest: 1, table: length, is_end: true }
+    whole = View {
+      last_cut: 0,
+      earliest: 1,
+      next_earliest: 1,
+      table: length,
+      is_end: true,
+      is_after_waste: false,
+    }
+
     with_hindsight += worth_of_cuts(flaws, plan_cuts([first, second], flaws, whole) + [length])
     with_fixed_cuts += worth_of_cuts(flaws, List.filled_by(10, i => 3000 * (i + 1)))
   }

@@ -57,6 +57,7 @@ type Table {
   flaws: List<(Int, Int, Int)> = [],  // start, end and severity
   cuts: List<Int> = [],
   tickets: List<Text> = [],
+  restarts_after_waste: List<Int> = [],  // how many tickets it had at each
 }
 
 // Returns the lines of the answer that come before its `ok`.
@@ -91,10 +92,17 @@ fn Table.connect(edit self) {
   for (from, to, severity) in copy @flaws { @send_flaw(from, to, severity) }
 }
 
-// Runs the roll that the seed stands for. On a bad network, one answer in ten breaks off after some
-// of its tickets, or before any.
-fn run_table(seed: Int, is_network_bad: Bool) -> Table {
-  var rng = random.new(seed), network = random.new(seed + 1000)
+// Whether the last ticket would be waste, if the table heard these lines.
+fn Table.would_follow_waste(self, lines: [Text]) -> Bool {
+  (@tickets + lines).last() is some(ticket) and ticket.contains(" waste ")
+}
+
+// On a bad network, one answer in ten breaks off after some of its tickets, or before any.
+type Network = steady | bad | bad_except_after_waste
+
+// Runs the roll that the seed stands for.
+fn run_table(seed: Int, network: Network) -> Table {
+  var rng = random.new(seed), luck = random.new(seed + 1000)
   step = 1 + rng.below(40)
   var table = Table {
     setup: [
@@ -116,12 +124,20 @@ fn run_table(seed: Int, is_network_bad: Bool) -> Table {
     word = if report == 60 { "end" } else { "at" }
     loop {
       lines = table.say("{word} {report * step - table.origin}")
-      if not is_network_bad or network.below(10) > 0 {
+      if network is :steady or luck.below(10) > 0 {
         table.hear(lines)
         break
       }
 
-      table.hear(lines[..2 * network.below(lines.count(line => line.starts_with("cut ")) + 1)])
+      heard = lines[..2 * luck.below(lines.count(line => line.starts_with("cut ")) + 1)]
+      is_after_waste = table.would_follow_waste(heard)
+      if is_after_waste and network is :bad_except_after_waste {
+        table.hear(lines)
+        break
+      }
+
+      table.hear(heard)
+      if is_after_waste { table.restarts_after_waste.push(table.tickets.size) }
       table.connect()
     }
   }
@@ -129,17 +145,32 @@ fn run_table(seed: Int, is_network_bad: Bool) -> Table {
   table
 }
 
-test "a table that keeps reconnecting gets the cuts and grades of one that never did" {
+test "a table that keeps reconnecting, but not after waste, gets the cuts of one that never did" {
   var resumed = 0
   for seed in 0..100 {
-    steady = run_table(seed, is_network_bad: false)
-    broken = run_table(seed, is_network_bad: true)
+    steady = run_table(seed, :steady)
+    broken = run_table(seed, :bad_except_after_waste)
     expect broken.cuts == steady.cuts
     expect broken.tickets == steady.tickets
     if broken.origin > 0 { resumed += 1 }
   }
 
   expect resumed > 80
+}
+
+// A new roll's first stretch may bet, where the lost roll's couldn't.
+test "a table's cuts only differ once it has reconnected straight after waste" {
+  var differed = 0
+  for seed in 0..100 {
+    steady = run_table(seed, :steady)
+    broken = run_table(seed, :bad)
+    same = broken.restarts_after_waste.first() else steady.tickets.size
+    expect broken.cuts.first_items(same) == steady.cuts.first_items(same)
+    expect broken.tickets[..same] == steady.tickets[..same]
+    if broken.cuts != steady.cuts { differed += 1 }
+  }
+
+  expect differed > 0
 }
 
 // Runs a roll past a table that reports every 2 m, and returns its `ticket` and `total` lines. A
