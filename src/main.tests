@@ -40,6 +40,60 @@ test "a flaw that's sent twice counts twice" with scenarios {
   })
 }
 
+const short_setup = "grade A 300 300 8\ngrade B 300 300 20\nroll 500 50 200\n"
+
+test "a flaw that's extended across a report counts once, and two that touch count twice"
+    with scenarios {
+  opening = "{short_setup}flaw 150 50 5\nat 200\n"
+  with_server(() => {
+    expect send("a", "{opening}extend 1 280\nend 300\n")
+      == "ok\n".repeat(6) + "ticket 1 0 300 A 5\ntotal 300 0\nok\n"
+    expect send("a", "{opening}flaw 200 80 5\nend 300\n")
+      == "ok\n".repeat(6) + "ticket 1 0 300 B 10\ntotal 300 0\nok\n"
+  })
+}
+
+test "a hole that's extended is cut out to its new end" with scenarios {
+  with_server(() => {
+    expect send("a", "grade A 300 300 8\nroll 500 50 200\n") == "ok\nok\n"
+    expect send("a", "at 200\nflaw 300 100 99\nat 400\nextend 1 550\n") == "ok\n".repeat(4)
+    expect send("a", "at 600\n") == "cut 300\nticket 1 0 300 A 0\nok\n"
+    expect send("a", "at 800\n") == "ok\n"
+    expect send("a", "end 850\n")
+      == "cut 550\nticket 2 300 550 waste 99\nticket 3 550 850 A 0\ntotal 600 250\nok\n"
+  })
+}
+
+// Starts a roll, and runs it until two pieces with a flaw each have been cut.
+fn cut_two_flawed_pieces(connection: Str) {
+  _ = send(connection, "{short_setup}flaw 100 50 5\nat 200\nflaw 350 10 5\nat 400\n")
+  expect send(connection, "at 600\nat 800\nat 1000\n")
+    == "cut 300\nticket 1 0 300 A 5\nok\nok\ncut 600\nticket 2 300 600 A 5\nok\n"
+}
+
+test "a flaw that's extended late corrects just the tickets that it newly touches" with scenarios {
+  with_server(() => {
+    cut_two_flawed_pieces("a")
+    expect send("a", "extend 1 300\n") == "ok\n"
+    expect send("a", "extend 1 301\n") == "regrade 2 300 600 B 10\nok\n"
+    expect send("a", "extend 1 301\n") == "ok\n"
+  })
+}
+
+test "only a flaw of the running roll can be extended, and not backward" with scenarios {
+  with_server(() => {
+    cut_two_flawed_pieces("a")
+    _ = send("a", "extend 1 301\n")
+    expect send("a", "extend 1 300\n") == "refused moved_back\n"
+    expect send("a", "extend 3 400\nextend 3 0\n") == "refused no_flaw\n".repeat(2)
+    _ = send("a", "end 1200\n")
+    expect send("a", "extend 1 400\n") == "refused no_roll\n"
+    expect send("a", "{short_setup}extend 1 400\n") == "ok\nok\nok\nrefused no_flaw\n"
+    expect send("a", "flaw 10 10 1\nextend 1 400\n") == "ok\nok\n"
+    expect send("a", "extend 0 400\n") == "bye bad_line\n"
+  })
+}
+
 test "a command that's out of turn is refused, and the roll goes on" with scenarios {
   with_server(() => {
     expect send("a", "at 1\nflaw 1 1 1\nend 1\n") == "refused no_roll\n".repeat(3)
