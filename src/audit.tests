@@ -28,10 +28,10 @@ pub fn Audit.check(edit self, command: Str, answer: Str) {
 
   expect answer.lines().last() == "ok" and answer.lines().count(line => line == "ok") == 1
 
+  expect regraded_numbers(answer) == @touched_numbers(command)
   @hear_table(command)
   for line in answer.lines() { @hear_server(line) }
   for stretch in @stretches { @check_grade(stretch) }
-  expect regraded_numbers(answer) == @touched_numbers(command)
   if command.starts_with("end ") {
     expect answer.contains("total ")
     self = Audit { rolls_ended: @rolls_ended + 1 }
@@ -46,7 +46,9 @@ fn Audit.due_refusal(self, command: Str) -> Text? {
     ["grade" | "roll", ..] if is_running => "roll_running"
     ["grade", ..] if @limits.size == 16 => "too_many_grades"
     ["roll", ..] if @limits.is_empty() => "no_grades"
-    ["flaw" | "at" | "end", ..] if not is_running => "no_roll"
+    ["flaw" | "extend" | "at" | "end", ..] if not is_running => "no_roll"
+    ["extend", number, _] if int(number) > @flaws.size => "no_flaw"
+    ["extend", number, to] if int(to) < @flaws[int(number) - 1].0 + @flaws[int(number) - 1].1 => "moved_back"
     ["at" | "end", traveled] if int(traveled) < @traveled => "moved_back"
     else => none
   }
@@ -78,6 +80,10 @@ fn Audit.hear_table(edit self, line: Str) {
       @lead = int(lead)
     }
     ["flaw", from, length, severity] => @flaws.push((int(from), int(length), int(severity)))
+    ["extend", number, to] => {
+      (from, _, severity) = @flaws[int(number) - 1]
+      @flaws[int(number) - 1] = (from, int(to) - from, severity)
+    }
     ["at" | "end", traveled] => @traveled = int(traveled)
     else => panic("not a command: {line}")
   }
@@ -120,12 +126,23 @@ fn regraded_numbers(answer: Str) -> List<Int> {
   answer.lines().filter_map(line => int(try (try line.strip_prefix("regrade ")).words().first()))
 }
 
-// The tickets that a command's flaw lies in, if it reports one.
+// The tickets that a command puts a flaw in, which didn't hold any of it before.
 fn Audit.touched_numbers(self, command: Str) -> List<Int> {
-  ["flaw", from, length, _] = command.words().list() else return []
+  match command.words().list() {
+    ["flaw", from, length, _] => @numbers_holding(int(from), int(length))
+    ["extend", number, to] => {
+      (from, length, _) = @flaws[int(number) - 1]
+      before = @numbers_holding(from, length)
+      @numbers_holding(from, int(to) - from).filter(each => not before.has(each))
+    }
+    else => []
+  }
+}
+
+fn Audit.numbers_holding(self, from: Int, length: Int) -> List<Int> {
   List
     .filled_by(@stretches.size, i => i + 1)
-    .filter(number => @stretches[number - 1].holds_any_of(int(from), int(length)))
+    .filter(number => @stretches[number - 1].holds_any_of(from, length))
 }
 
 // A stretch must have the first of the dearest grades that it meets.

@@ -3,11 +3,14 @@ import ./audit { Audit, int }
 
 const out_of_turn: List<Text> = ["grade G0 50 60 1", "roll 90 9 9"]
 
-// The lines of a careless table. It jumps ahead, backs up, speaks out of turn, and reports flaws
-// early, late and out of order.
+// The lines of a careless table. It jumps ahead, backs up, speaks out of turn, and reports and
+// extends flaws early, late and out of order.
 fn careless_roll(edit rng: random.Rng) -> List<Text> {
   var lines = List<Text>()
-  if rng.below(10) == 0 { lines.extend(["at 5", "flaw 1 1 1", "end 5", "roll 90 9 9"]) }
+  if rng.below(10) == 0 {
+    lines.extend(["at 5", "flaw 1 1 1", "extend 1 5", "end 5", "roll 90 9 9"])
+  }
+
   for _ in 0..=rng.below(if rng.below(20) == 0 { 24 } else { 4 }) {
     shortest = 50 + rng.below(100)
     limits = "{shortest} {shortest + rng.below(3) * rng.below(60)} {rng.below(10)}"
@@ -21,10 +24,16 @@ fn careless_roll(edit rng: random.Rng) -> List<Text> {
 
   var traveled = 0
   for _ in 0..rng.below(120) {
-    match rng.below(20) {
+    match rng.below(23) {
       0 => lines.push("flaw {rng.below(traveled + 200)} {1 + rng.below(200)} {rng.below(12)}")
       1..=4 => lines.push("flaw {traveled + rng.below(step)} {1 + rng.below(9)} {rng.below(12)}")
       5 => lines.push("at {rng.below(traveled + 1)}")
+      20..=22 => {
+        number = 1 + rng.below(lines.count(line => line.starts_with("flaw ")) + 1)
+        lines.push(
+          "extend {number} {if rng.below(2) == 0 { traveled } else { rng.below(traveled + 50) }}"
+        )
+      }
       7 if rng.below(5) == 0 => lines.push(out_of_turn[rng.below(2)])
       kind => {
         traveled += rng.below(if kind == 6 { 300 } else { step + 1 })
@@ -171,6 +180,45 @@ test "a table's cuts only differ once it has reconnected straight after waste" {
   }
 
   expect differed > 0
+}
+
+test "a flaw that's extended on time gets the answers that it would if it were sent whole" {
+  var rng = random.new(10), extended = 0
+  for _ in 0..300 {
+    step = 1 + rng.below(40)
+    setup: List<Text> = [
+      "grade A {80 + rng.below(40)} 160 {rng.below(8)}",
+      "grade B 50 {50 + rng.below(150)} {rng.below(16)}",
+      "roll {10 + step + rng.below(2) * rng.below(150)} 10 {step}",
+    ]
+
+    var whole = Table { setup }, in_parts = Table { setup }, seen = 0
+    whole.connect()
+    in_parts.connect()
+    for report in 1..=60 {
+      next = seen + 1 + rng.below(step)
+      for i, (_, to, _) in whole.flaws {
+        if to > seen {
+          expect in_parts.say("extend {i + 1} {min(to, next)}") == []
+          extended += 1
+        }
+      }
+
+      if rng.below(5) == 0 {
+        from = seen + rng.below(next - seen)
+        (to, severity) = (from + 1 + rng.below(30) * rng.below(8), rng.below(10))
+        whole.flaws.push((from, to, severity))
+        whole.send_flaw(from, to, severity)
+        in_parts.send_flaw(from, min(to, next), severity)
+      }
+
+      line = if report == 60 { "end {next}" } else { "at {next}" }
+      expect in_parts.say(line) == whole.say(line)
+      seen = next
+    }
+  }
+
+  expect extended > 10_000
 }
 
 // Runs a roll past a table that reports every 2 m, and returns its `ticket` and `total` lines. A
