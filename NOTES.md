@@ -4,7 +4,7 @@
 - **Can the table stop the cloth when an answer is late?** The server only knows the distance in the line that it's answering. So the table says how much notice the cutter needs (the lead), which has to cover the network's delay too. After a longer stall, a cut can arrive behind the knife, and its ticket then describes a piece that was never cut. README.md asks the table to stop the cloth in that case. If it can't, the protocol needs a line for a cut that wasn't made.
 - **Should a stretch that's already spoiled be cut off at once?** The limit on bets only binds after a ticket for waste. Until a spoiled stretch is cut, the server can keep putting that cut off, to start a better grade after the latest flaw. With `grade A 3000 6000 0 100`, `grade B 3000 6000 40 30`, `roll 500 50 200`, a hole at 10 m and a 1-point mark every 2 m, a 300 m roll is one strip of waste, though most of it would sell as B. It takes a cheap grade, and flaws so close that a new one is always in sight. Here that counts as a single bet, which the limit allows. Ending the strip where a piece could first start would stop it, but would change cuts on other rolls too.
 - **Does the table know a roll's length in advance?** Here it doesn't say, so a clean 70 m roll with pieces of 15 to 60 m becomes 60 m and 10 m of waste. Given the length, the server could sell all of it.
-- **How does a severity become penalty points?** The spec doesn't say. Here a flaw's severity is its points, whatever its length, and it counts in full against every piece that holds a centimeter of it. A mill that scores long flaws by the meter has its table report them a meter at a time. But a flaw that's sent in parts only because it was still passing the table also counts once for each part. To count it once, the protocol would need a way to extend a flaw.
+- **How does a severity become penalty points?** The spec doesn't say. Here a flaw's severity is its points, whatever its length, and it counts in full against every piece that holds a centimeter of it. A mill that scores long flaws by the meter has its table report them a meter at a time.
 - **Is a grade's limit for a piece, or for each 100 m?** Here it's for a piece, whatever its length.
 - **What is a good cut?** The spec gives no prices, and without them there's no choosing between a lower grade and a strip of waste. So a grade may have a price, and one that has none is worth three quarters of the cheapest grade before it.
 - **Should a roll outlive its connection?** The spec doesn't ask for it, so nothing is saved.
@@ -19,6 +19,8 @@
 7. If a table keeps its step and reports its flaws on time, no piece runs past its length or its points because a cut was missed.
 8. A cut never waits for the answers to later lines.
 9. If a table keeps its step and reports its flaws on time, waste never follows waste where a piece could have started instead.
+10. A flaw that's extended on time counts once in each piece that holds any of it, however many lines it took.
+11. Every ticket has the points of all the flaws that touch it, and no grade whose limits it breaks, however late a flaw is extended.
 
 ## Other rules
 - A cut is ordered at the last report that's sure to leave the cutter its lead, so that as much cloth as possible has been seen.
@@ -32,8 +34,9 @@
 - The first grade's default price is 100, later defaults are three quarters of the cheapest line before, rounded up, and a repeated name defaults to its first price.
 - A strip of waste can be as short as 1 cm.
 - Flaws may come in any order, and may overlap. One that's sent twice counts twice, and one beyond the roll's end counts for nothing.
-- A late flaw gets a `regrade` for each ticket that it touches, even if only the points change. A flaw can't be reported after `end`.
+- A late flaw gets a `regrade` for each ticket that it touches, even if only the points change, and a late `extend` for each that it newly touches. A flaw can't be reported or extended after `end`.
+- An `extend` is refused with the first of `no_roll`, `no_flaw` and `moved_back` that fits. It doesn't count toward a roll's 20,000 flaws.
 - A distance may repeat but not go back.
 - A blank line, an unknown command or a number out of range is a bad line. It closes the connection, since it may have been a flaw.
 - A connection is closed after an hour of silence, or a minute of it within a line. Repeating `at` keeps it open.
-- After a lost connection, the table gives its grades again and starts a new roll, measured from the last cut whose ticket arrived. It sends that cloth's flaws again before its first `at`, and one that lies across the cut from position 0. If the cloth hasn't moved, it then gets the cuts that it would have had, unless that ticket was waste: the new roll's first stretch may bet, so its cuts may differ. Earlier tickets aren't sent again, and can no longer be corrected.
+- After a lost connection, the table gives its grades again and starts a new roll, measured from the last cut whose ticket arrived. It sends that cloth's flaws again before its first `at`, each as far as it's known, and one that lies across the cut from position 0. They're numbered from 1 again. If the cloth hasn't moved, it then gets the cuts that it would have had, unless that ticket was waste: the new roll's first stretch may bet, so its cuts may differ. Earlier tickets aren't sent again, and can no longer be corrected.

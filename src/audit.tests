@@ -48,7 +48,8 @@ fn Audit.due_refusal(self, command: Str) -> Text? {
     ["roll", ..] if @limits.is_empty() => "no_grades"
     ["flaw" | "extend" | "at" | "end", ..] if not is_running => "no_roll"
     ["extend", number, _] if int(number) > @flaws.size => "no_flaw"
-    ["extend", number, to] if int(to) < @flaws[int(number) - 1].0 + @flaws[int(number) - 1].1 => "moved_back"
+    ["extend", number, to] if int(to) < @flaws[int(number) - 1].0 + @flaws[int(number) - 1].1 =>
+      "moved_back"
     ["at" | "end", traveled] if int(traveled) < @traveled => "moved_back"
     else => none
   }

@@ -20,15 +20,26 @@ pub type Ledger {
   // Every ticket is right for all the flaws that have been reported, whenever that was.
   claim every ticket in @tickets { is_right(ticket, @grades, @flaws) }
 
-  // No flaw is forgotten, and no cut is moved or taken back.
+  // No flaw is forgotten or shrinks, and no cut is moved or taken back.
   claim every method { follows(old self, self) }
 
 pub spec fn follows(before: Ledger, after: Ledger) -> Bool {
   after.grades == before.grades
     and after.flaws.size >= before.flaws.size
-    and after.flaws[..before.flaws.size] == before.flaws
+    and (every i, flaw in before.flaws { grew_from(flaw, after.flaws[i]) })
     and after.tickets.size >= before.tickets.size
     and every i, ticket in before.tickets { after.tickets[i].to == ticket.to }
+}
+
+spec fn grew_from(before: Flaw, after: Flaw) -> Bool {
+  after.from == before.from and after.severity == before.severity and after.to >= before.to
+}
+
+// Whether the flaws are the same, except that the one at `index` now ends at `to`.
+pub spec fn is_extended(before: [Flaw], after: [Flaw], index: Int, to: Int) -> Bool {
+  after.size == before.size and every i, flaw in before {
+    if i == index { grew_from(flaw, after[i]) and after[i].to == to } else { after[i] == flaw }
+  }
 }
 
 // Whether the tickets cover a length of cloth, in order, with no gap and no overlap.
@@ -59,6 +70,14 @@ pub spec fn is_total_of(totals: Totals, tickets: [Ticket]) -> Bool {
 // The tickets that share a centimeter with the flaw, in order.
 pub spec fn touched_by(flaw: Flaw, tickets: [Ticket]) -> [Ticket] {
   tickets.filter(ticket => max(flaw.from, ticket.from) < min(flaw.to, ticket.to))
+}
+
+// The tickets that share a centimeter with the flaw once it ends at `to`, and didn't before.
+pub spec fn newly_touched_by(flaw: Flaw, to: Int, tickets: [Ticket]) -> [Ticket] {
+  tickets.filter(
+    ticket => max(flaw.from, ticket.from) < min(to, ticket.to)
+      and not max(flaw.from, ticket.from) < min(flaw.to, ticket.to)
+  )
 }
 
 pub fn Ledger.new(take grades: List<Grade>) -> Ledger { Ledger { grades } }
@@ -92,13 +111,37 @@ pub fn Ledger.add_flaw(edit self, flaw: Flaw) -> List<Ticket> {
 
   @flaws.push(flaw)
   for edit ticket in @tickets {
-    if flaw.touches(ticket.from, ticket.to) {
-      ticket.points += flaw.severity
-      ticket.grade = best_grade(@grades, ticket.to - ticket.from, ticket.points)
-    }
+    if flaw.touches(ticket.from, ticket.to) { ticket.add_points(flaw.severity, @grades) }
   }
 
   @tickets.filter(ticket => flaw.touches(ticket.from, ticket.to))
+}
+
+// Moves a flaw's end on. If that takes it into tickets that held none of it, this corrects those
+// and returns them.
+pub fn Ledger.extend_flaw(edit self, index: Int, to: Position) -> List<Ticket> {
+  proved require 0 <= index < @flaws.size and to >= @flaws[index].to
+  claim is_extended(old @flaws, @flaws, index, to)
+
+  // Every ticket that changes is returned.
+  claim @tickets.size == (old @tickets).size
+  claim every i, ticket in @tickets { ticket == (old @tickets)[i] or result.has(ticket) }
+
+  claim every ticket in result { @tickets.has(ticket) }
+  claim result == newly_touched_by((old @flaws)[index], to, @tickets)
+
+  flaw = @flaws[index]
+  @flaws[index] = Flaw { ..flaw, to }
+  for edit ticket in @tickets {
+    if flaw.to <= ticket.from < to { ticket.add_points(flaw.severity, @grades) }
+  }
+
+  @tickets.filter(ticket => flaw.to <= ticket.from < to)
+}
+
+fn Ticket.add_points(edit self, points: Int, grades: [Grade]) {
+  @points += points
+  @grade = best_grade(grades, @to - @from, @points)
 }
 
 pub fn Ledger.totals(self) -> Totals {

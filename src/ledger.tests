@@ -33,3 +33,14 @@ test "a late flaw corrects the tickets that it touches, and counts against the n
   expect describe(ledger.issue(1600)) == "4: 1200-1600 B 6"
   expect ledger.totals() == Totals { pieces: 1200, waste: 400 }
 }
+
+test "a flaw that's extended late counts once in each ticket, and in the next" {
+  var ledger = Ledger([first, second])
+  _ = ledger.add_flaw(Flaw { from: 390, to: 400, severity: 6 })
+  for to in [400, 800, 1200] { _ = ledger.issue(to) }
+
+  expect ledger.extend_flaw(0, 801).map(describe) == ["2: 400-800 B 6", "3: 800-1200 B 6"]
+  expect ledger.extend_flaw(0, 1201) == []
+  expect describe(ledger.tickets[0]) == "1: 0-400 B 6"
+  expect describe(ledger.issue(1600)) == "4: 1200-1600 B 6"
+}

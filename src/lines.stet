@@ -27,6 +27,10 @@ pub spec fn spells(line: [u8], command: Command) -> Bool {
       and is_number(words[1], flaw.from)
       and is_number(words[2], flaw.to - flaw.from)
       and is_number(words[3], flaw.severity)
+    :extend(number, to) => words.size == 3
+      and words[0] == "extend"
+      and is_number(words[1], number)
+      and is_number(words[2], to)
     :at(traveled) => words.size == 2 and words[0] == "at" and is_number(words[1], traveled)
     :end(length) => words.size == 2 and words[0] == "end" and is_number(words[1], length)
   }
@@ -56,6 +60,7 @@ pub spec fn refusal_line(refusal: Refusal) -> [u8] {
     :too_many_grades => line_of(["refused", "too_many_grades"])
     :no_grades => line_of(["refused", "no_grades"])
     :no_roll => line_of(["refused", "no_roll"])
+    :no_flaw => line_of(["refused", "no_flaw"])
     :roll_running => line_of(["refused", "roll_running"])
     :moved_back => line_of(["refused", "moved_back"])
     :too_many_flaws => line_of(["bye", "too_many_flaws"])

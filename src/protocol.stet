@@ -1,5 +1,5 @@
 // The lines that a table sends and receives. README.md describes each one.
-import ./cloth { Flaw, Length, Points, Position }
+import ./cloth { Flaw, FlawNumber, Length, Points, Position }
 import ./grades { Price }
 import ./ledger { Ticket }
 import ./lines {
@@ -22,7 +22,13 @@ pub data GradeLine {
   price: Price?,
 } where shortest <= longest
 
-pub type Command = grade(GradeLine) | roll(Machine) | flaw(Flaw) | at(Position) | end(Position)
+pub type Command =
+  | grade(GradeLine)
+  | roll(Machine)
+  | flaw(Flaw)
+  | extend(FlawNumber, Position)
+  | at(Position)
+  | end(Position)
 
 pub type Answer =
   | done
@@ -36,6 +42,7 @@ pub table Refusal | ends_connection: Bool {
   too_many_grades | false
   no_grades       | false
   no_roll         | false
+  no_flaw         | false
   roll_running    | false
   moved_back      | false
   too_many_flaws  | true
@@ -56,6 +63,8 @@ pub fn parse_command(line: [u8]) -> Command? {
       :grade(try parse_grade(name, shortest, longest, points, try Price.of(try number(price))))
     ["roll", gap, lead, step] => :roll(try parse_machine(gap, lead, step))
     ["flaw", from, length, severity] => :flaw(try parse_flaw(from, length, severity))
+    ["extend", flaw, to] =>
+      :extend(try FlawNumber.of(try number(flaw)), try Position.of(try number(to)))
     ["at", traveled] => :at(try Position.of(try number(traveled)))
     ["end", length] => :end(try Position.of(try number(length)))
     else => none

@@ -28,6 +28,8 @@ test "the other commands are read up to their limits" {
     == :roll(Machine { gap: 5000, lead: 4000, step: 1000 })
   expect parse_command("flaw 499990 10 0")
     == :flaw(Flaw { from: 499_990, to: 500_000, severity: 0 })
+  expect parse_command("extend 1 0") == :extend(1, 0)
+  expect parse_command("extend 20000 500000") == :extend(20_000, 500_000)
   expect parse_command("at 0") == :at(0)
   expect parse_command("end 500000") == :end(500_000)
 }
@@ -42,6 +44,12 @@ test "a line that's past a limit isn't a command" {
     "flaw 100 0 1",
     "flaw 100 1 1000001",
     "flaw 100 1",
+    "extend 0 400",
+    "extend 20001 400",
+    "extend 1 500001",
+    "extend 1 -1",
+    "extend 1",
+    "extend 1 400 5",
     "at -1",
     "at 500001",
     "end",

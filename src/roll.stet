@@ -47,6 +47,13 @@ pub fn Roll.new(machine: Machine, take grades: List<Grade>) -> Roll {
 // Returns the tickets that the flaw came too late for, corrected.
 pub fn Roll.add_flaw(edit self, flaw: Flaw) -> List<Ticket> { @ledger.add_flaw(flaw) }
 
+// Returns the tickets that the flaw's new end came too late for, corrected.
+pub fn Roll.extend_flaw(edit self, index: Int, to: Position) -> List<Ticket> {
+  proved require 0 <= index < @ledger.flaws.size and to >= @ledger.flaws[index].to
+
+  @ledger.extend_flaw(index, to)
+}
+
 // Moves the cloth on, and orders the cuts that can't wait for the next report. The others are left
 // open, since more flaws may come into view. It returns the ticket that ends at each cut.
 pub fn Roll.advance(edit self, traveled: Position) -> List<Ticket> {

@@ -1,11 +1,11 @@
 // What one table has said so far, and what each of its commands does.
-import ./cloth { Flaw, Position }
+import ./cloth { Flaw, FlawNumber, Position, max_flaws }
 import ./grades { Grade, default_price, is_default_price, max_grades }
-import ./ledger { covers, follows, is_right, is_total_of, touched_by }
+import ./ledger {
+  covers, follows, is_extended, is_right, is_total_of, newly_touched_by, touched_by,
+}
 import ./protocol { Answer, Command, GradeLine, Refusal }
 import ./roll { Machine, Roll, can_cut }
-
-const max_flaws = 20_000  // for each roll
 
 pub type Session { next_grades: List<Grade> = [], running: Roll? = none }
   claim @running is none or @next_grades.is_empty()
@@ -21,9 +21,11 @@ spec fn Session.due_refusal(self, command: Command) -> Refusal? {
   match (@running, command) {
     (none, :grade(_)) if @next_grades.size >= 16 => :too_many_grades
     (none, :roll(_)) if @next_grades.is_empty() => :no_grades
-    (none, :flaw(_) | :at(_) | :end(_)) => :no_roll
+    (none, :flaw(_) | :extend(_, _) | :at(_) | :end(_)) => :no_roll
     (some(_), :grade(_) | :roll(_)) => :roll_running
     (some(roll), :flaw(_)) if roll.ledger.flaws.size >= 20_000 => :too_many_flaws
+    (some(roll), :extend(number, _)) if number > roll.ledger.flaws.size => :no_flaw
+    (some(roll), :extend(number, to)) if to < roll.ledger.flaws[number - 1].to => :moved_back
     (some(roll), :at(traveled) | :end(traveled)) if traveled < roll.traveled => :moved_back
     else => none
   }
@@ -105,6 +107,22 @@ pub fn Session.run(edit self, command: Command) -> Answer fails Refusal uses not
       }
   }
 
+  // An extension moves the end of that one flaw, which stays one flaw. The table hears of every
+  // ticket that changes: each one that the flaw newly touches, and no other.
+  claim if succeeds and command is :extend(number, to) {
+    old @running is some(before)
+      and result is :regrades(tickets)
+      and @running is some(after)
+      and number <= before.ledger.flaws.size
+      and is_extended(before.ledger.flaws, after.ledger.flaws, number - 1, to)
+      and after.ledger.tickets.size == before.ledger.tickets.size
+      and after.traveled == before.traveled
+      and tickets == newly_touched_by(before.ledger.flaws[number - 1], to, after.ledger.tickets)
+      and every i, ticket in after.ledger.tickets {
+        ticket == before.ledger.tickets[i] or tickets.has(ticket)
+      }
+  }
+
   // A report that doesn't go back is accepted, and the table hears of every ticket that it issues.
   // Those are for the planned cuts that can't wait another step.
   claim if command is :at(traveled)
@@ -153,6 +171,7 @@ pub fn Session.run(edit self, command: Command) -> Answer fails Refusal uses not
     :grade(line) => @add_grade(line)
     :roll(machine) => @start_roll(machine)
     :flaw(flaw) => @add_flaw(flaw)
+    :extend(number, to) => @extend_flaw(number, to)
     :at(traveled) => @advance(traveled)
     :end(length) => @finish(length)
   }
@@ -178,6 +197,13 @@ fn Session.add_flaw(edit self, flaw: Flaw) -> Answer {
   edit roll = @running else fail Refusal.no_roll
   if roll.ledger.flaws.size >= max_flaws { fail Refusal.too_many_flaws }
   :regrades(roll.add_flaw(flaw))
+}
+
+fn Session.extend_flaw(edit self, number: FlawNumber, to: Position) -> Answer {
+  edit roll = @running else fail Refusal.no_roll
+  flaw = roll.ledger.flaws.get(number - 1) else fail Refusal.no_flaw
+  if to < flaw.to { fail Refusal.moved_back }
+  :regrades(roll.extend_flaw(number - 1, to))
 }
 
 fn Session.advance(edit self, traveled: Position) -> Answer {

@@ -13,6 +13,7 @@ fn main() {
   if Exec.stream(server, :output)?.next() is none { panic("the server didn't start") }
 
   check_largest_roll(port)
+  check_largest_extension(port)
   check_largest_numbers(port)
   check_flaw_quota(port)
   check_backlog_holds_nobody_up(port)
@@ -37,6 +38,19 @@ fn check_largest_roll(port: net.Port) {
   if regrades < 9900 { panic("only {regrades} tickets were corrected") }
   closing = ask(table, ["end 500000"])
   if not closing.ends_with("total 495000 5000\nok\n") { panic("wrong totals: {closing}") }
+}
+
+// The last flaw that a roll may have is extended, late, over nearly all of the most pieces.
+fn check_largest_extension(port: net.Port) {
+  table = start_roll(port, ["grade A 50 50 0", "grade B 50 50 1", "roll 5000 1 4999"])
+  _ = ask(table, List.filled(19_999, "flaw 0 1 0") + ["flaw 0 1 1"])
+  _ = ask(table, List.filled_by(100, i => "at {(i + 1) * 4999}"))
+
+  // The first centimeter was scrapped, and pieces have been cut from there to 499,851.
+  regrades = ask(table, ["extend 20000 500000"]).count(" B 1\n")
+  if regrades != 9997 { panic("{regrades} tickets were corrected") }
+  closing = ask(table, ["end 500000"])
+  if not closing.ends_with("total 499950 50\nok\n") { panic("wrong totals: {closing}") }
 }
 
 // The planner's sums aren't proved to fit, so this makes them as large as a table can.
