@@ -1,13 +1,7 @@
 # Notes
 
 ## Open questions about the spec
-- **Can the table stop the cloth when an answer is late?** The server only knows the distance in the line that it's answering. So the table says how much notice the cutter needs (the lead), which has to cover the network's delay too. After a longer stall, a cut can arrive behind the knife, and its ticket then describes a piece that was never cut. README.md asks the table to stop the cloth in that case. If it can't, the protocol needs a line for a cut that wasn't made.
 - **Should a stretch that's already spoiled be cut off at once?** The limit on bets only binds after a ticket for waste. Until a spoiled stretch is cut, the server can keep putting that cut off, to start a better grade after the latest flaw. With `grade A 3000 6000 0 100`, `grade B 3000 6000 40 30`, `roll 500 50 200`, a hole at 10 m and a 1-point mark every 2 m, a 300 m roll is one strip of waste, though most of it would sell as B. It takes a cheap grade, and flaws so close that a new one is always in sight. Here that counts as a single bet, which the limit allows. Ending the strip where a piece could first start would stop it, but would change cuts on other rolls too.
-- **Does the table know a roll's length in advance?** Here it doesn't say, so a clean 70 m roll with pieces of 15 to 60 m becomes 60 m and 10 m of waste. Given the length, the server could sell all of it.
-- **How does a severity become penalty points?** The spec doesn't say. Here a flaw's severity is its points, whatever its length, and it counts in full against every piece that holds a centimeter of it. A mill that scores long flaws by the meter has its table report them a meter at a time.
-- **Is a grade's limit for a piece, or for each 100 m?** Here it's for a piece, whatever its length.
-- **What is a good cut?** The spec gives no prices, and without them there's no choosing between a lower grade and a strip of waste. So a grade may have a price, and one that has none is worth three quarters of the cheapest grade before it.
-- **Should a roll outlive its connection?** The spec doesn't ask for it, so nothing is saved.
 
 ## Rules that must always hold
 1. A cut is never ordered at a point that has already passed the knife.
@@ -23,6 +17,11 @@
 11. Every ticket has the points of all the flaws that touch it, and no grade whose limits it breaks, however late a flaw is extended.
 
 ## Other rules
+- The table stops the cloth when an answer is late, as README.md says. The server only knows the distance in the line that it's answering, so the lead has to cover the network's delay too.
+- A flaw's severity is its points, whatever its length. A grade's limit is for a piece, whatever its length.
+- A good cut is one that loses least by the grades' prices. A grade that's given none has the default below.
+- The table doesn't give a roll's length in advance. So a clean 70 m roll with pieces of 15 to 60 m becomes 60 m and 10 m of waste.
+- A roll doesn't outlive its connection, and nothing is saved.
 - A cut is ordered at the last report that's sure to leave the cutter its lead, so that as much cloth as possible has been seen.
 - If the cloth moves more than its step between reports, a cut may be missed. It's never ordered late, so a piece that has grown too long for every grade is ticketed as waste.
 - Plans are compared on the cloth up to the table alone. So the start of a piece is only scrapped for a better grade if the cloth that's already in sight pays for it.
