@@ -30,7 +30,7 @@ pub fn plan_cuts(grades: [Grade], flaws: [Flaw], view: View) -> List<Position> {
   var outlets = outlets_for(grades, view.table)
 
   // The best ways to go on from a cut at each place, starting with `earliest`.
-  at_table = Best { overall: Choice { end: view.table, loss: 0 }, piece: none }
+  at_table = Best { overall: Choice { end: view.table, loss: 0 }, piece: no_choice }
   var rest = List.filled(view.table - view.earliest + 1, at_table)
   for from in reverse view.earliest..view.table {
     rest[from - view.earliest] = best_choices(edit outlets, window, rest, from)
@@ -56,8 +56,10 @@ data Choice {
   is_sure: Bool = false,  // whether it's a piece already, with no need of unseen cloth
 }
 
-fn better(known: Choice?, b: Choice) -> Choice {
-  a = known else return b
+// Every real choice beats this. An optional in its place slows the planner's inner loop.
+const no_choice = Choice { end: 0, loss: Int.max_value() }
+
+fn better(a: Choice, b: Choice) -> Choice {
   if a.loss != b.loss {
     return if a.loss < b.loss { a } else { b }
   }
@@ -70,21 +72,20 @@ fn better(known: Choice?, b: Choice) -> Choice {
 }
 
 // The best of all the choices for a stretch, and the best of those that are sure.
-data Best { overall: Choice, piece: Choice? }
+data Best { overall: Choice, piece: Choice }
 
 // Each call's `from` has to be before the last call's.
 fn best_choices(edit outlets: [Outlet], window: Window, rest: [Best], from: Position) -> Best {
-  var best = Choice { end: window.view.table, loss: Int.max_value() }  // Waste always beats this.
-  var piece: Choice? = none
+  var piece = no_choice, unsure = no_choice
   for edit outlet in outlets {
     if outlet.best_closed(window, rest, from) is some(choice) {
-      if choice.is_sure { piece = better(piece, choice) } else { best = better(best, choice) }
+      if choice.is_sure { piece = better(piece, choice) } else { unsure = better(unsure, choice) }
     }
 
-    if outlet.left_open(window, from) is some(choice) { best = better(best, choice) }
+    if outlet.left_open(window, from) is some(choice) { unsure = better(unsure, choice) }
   }
 
-  Best { overall: better(piece, best), piece }
+  Best { overall: better(piece, unsure), piece }
 }
 
 // After waste, a stretch is only scrapped if it can't become a piece. It may run on past the table
@@ -99,7 +100,7 @@ fn Best.choose(
   if not is_after_waste { return @overall }
 
   var best = @piece
-  if @piece is none or outlets.any(outlet => outlet.has_later_piece(window, from)) {
+  if @piece == no_choice or outlets.any(outlet => outlet.has_later_piece(window, from)) {
     for outlet in outlets {
       if outlet.is_grade and outlet.left_open(window, from) is some(choice) {
         best = better(best, choice)
@@ -107,7 +108,7 @@ fn Best.choose(
     }
   }
 
-  best else @overall
+  if best == no_choice { @overall } else { best }
 }
 
 // The flaws as running totals, which give any stretch's points in one subtraction.
