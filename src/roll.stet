@@ -115,9 +115,18 @@ fn Roll.cut_before(edit self, limit: Int, is_end: Bool) -> List<Ticket> {
     is_after_waste: @ledger.tickets.last() is some(last) and last.grade is none,
   }
 
+  cuts = plan_cuts(@ledger.grades, @ledger.flaws, view)
+  prove cuts == @plan_at(@traveled, is_end)
+
   var tickets = List<Ticket>()
-  for cut in plan_cuts(@ledger.grades, @ledger.flaws, view) {
-    if cut >= limit { break }
+  for i, cut in cuts {
+    invariant tickets.map(ticket => ticket.to) == cuts[..i].filter(each => each < limit)
+
+    if cut >= limit {
+      prove cuts[i..].filter(each => each < limit) == []
+      break
+    }
+
     tickets.push(@ledger.issue(cut))
   }
 
