@@ -30,7 +30,7 @@ The first two flaws are kept. The third would cost the piece its grade, so the p
 ## Bets on unseen cloth
 The server may scrap a flawed start to reach a better grade, or pass up a finished piece to reach a longer, dearer one. That pays on good rolls, and it has one limit: **it doesn't bet straight after waste.** When the roll's last ticket is waste, as it stands after any regrade, the next stretch becomes a piece if any piece that starts there would meet a grade. It may wait for a longer or dearer grade, but it never lets its last piece go by.
 
-A roll's first stretch, and one that follows a piece, may bet. So single bets can still be lost, and on closely flawed cloth one lost bet can be a very long strip, as NOTES.md explains.
+A roll's first stretch, and one that follows a piece, may bet. So single bets can still be lost, and **a spoiled stretch stays one bet, however long it runs.** The server can keep putting off its cut, to start a better grade after the latest flaw. With `grade A 3000 6000 0 100`, `grade B 3000 6000 40 30`, `roll 500 50 200`, a hole at 10 m and a 1-point mark every 2 m, a 300 m roll is one strip of waste, though most of it would sell as B. It takes a cheap grade, and flaws so close that a new one is always in sight.
 
 ## The protocol
 Lines are UTF-8 words, and end in LF or CR LF. Numbers are whole. Lengths are in centimeters, and positions count from the start of the roll.

@@ -254,6 +254,12 @@ test "a roll that a damaged roller marked is mostly sold, even at a low price" {
   }
 }
 
+test "a spoiled stretch stays one bet, however long it runs" {
+  flaws = [(1000, 10, 99)] + List.filled_by(149, i => (200 * (i + 1), 1, 1))
+  expect tickets_for(["grade A 3000 6000 0 100", "grade B 3000 6000 40 30"], flaws, 30_000)
+    == ["ticket 1 0 30000 waste 248", "total 0 30000"]
+}
+
 test "after a lost bet on a longer grade, the piece between two holes is cut" {
   grades: List<Text> = ["grade L 6000 6000 8 100", "grade S 3000 3000 8 75"]
   expect tickets_for(grades, [(5000, 10, 99), (10_000, 10, 99)], 15_000) == [
