@@ -3,8 +3,14 @@ import ./cloth { Flaw, Position, penalty }
 import ./grades { Grade, best_grade, is_best, is_deserved }
 
 // A stretch between two cuts. It's waste if it has no grade.
-pub data Ticket { number: Int, from: Position, to: Position, points: Int, grade: Grade? }
-  where from < to
+pub data Ticket {
+  number: Int,
+  from: Position,
+  to: Position,
+  points: Int,
+  grade: Grade?,
+  is_regraded: Bool,  // whether it has ever had a `regrade`
+} where from < to
 
 pub data Totals { pieces: Int, waste: Int }
 
@@ -80,10 +86,13 @@ pub spec fn newly_touched_by(flaw: Flaw, to: Int, tickets: [Ticket]) -> [Ticket]
   )
 }
 
-pub fn Ledger.new(take grades: List<Grade>) -> Ledger { Ledger { grades } }
+pub fn Ledger.new(take grades: List<Grade>, take flaws: List<Flaw> = []) -> Ledger {
+  Ledger { grades, flaws }
+}
 
-// Issues the ticket for the cloth from the last ticket up to `to`.
-pub fn Ledger.issue(edit self, to: Position) -> Ticket {
+// Issues the ticket for the cloth from the last ticket up to `to`. Only one that's being restored
+// can have been regraded.
+pub fn Ledger.issue(edit self, to: Position, is_regraded: Bool = false) -> Ticket {
   proved require to > @ticketed_to
   claim result.from == old @ticketed_to and result.to == to and @ticketed_to == to
   claim @tickets == old @tickets + [result]
@@ -91,7 +100,7 @@ pub fn Ledger.issue(edit self, to: Position) -> Ticket {
   from = @ticketed_to
   points = @flaws.sum(flaw => if flaw.touches(from, to) { Int(flaw.severity) } else { 0 })
   grade = best_grade(@grades, to - from, points)
-  ticket = Ticket { number: @tickets.size + 1, from, to, points, grade }
+  ticket = Ticket { number: @tickets.size + 1, from, to, points, grade, is_regraded }
   @tickets.push(ticket)
   @ticketed_to = to
   ticket
@@ -142,6 +151,7 @@ pub fn Ledger.extend_flaw(edit self, index: Int, to: Position) -> List<Ticket> {
 fn Ticket.add_points(edit self, points: Int, grades: [Grade]) {
   @points += points
   @grade = best_grade(grades, @to - @from, @points)
+  @is_regraded = true
 }
 
 pub fn Ledger.totals(self) -> Totals {

@@ -44,3 +44,13 @@ test "a flaw that's extended late counts once in each ticket, and in the next" {
   expect describe(ledger.tickets[0]) == "1: 0-400 B 6"
   expect describe(ledger.issue(1600)) == "4: 1200-1600 B 6"
 }
+
+test "a ticket remembers a regrade, even one that changed nothing" {
+  var ledger = Ledger([first, second])
+  _ = ledger.add_flaw(Flaw { from: 10, to: 20, severity: 1 })
+  for to in [400, 800, 1200, 1600] { _ = ledger.issue(to) }
+
+  _ = ledger.extend_flaw(0, 401)
+  _ = ledger.add_flaw(Flaw { from: 1200, to: 1201, severity: 0 })
+  expect ledger.tickets.map(ticket => ticket.is_regraded) == [false, true, false, true]
+}

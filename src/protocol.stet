@@ -149,6 +149,6 @@ fn format_closing(closing: Closing) -> Text {
 fn format_ticket(word: Str, ticket: Ticket) -> Text {
   claim result == ticket_line(word, ticket)
 
-  Ticket { number: id, from, to, points, grade } = ticket
+  Ticket { number: id, from, to, points, grade, .. } = ticket
   "{word} {id} {from} {to} {grade?.name else waste_name} {points}\n"
 }

@@ -22,6 +22,7 @@ pub type Roll {
   pub readonly machine: Machine,
   pub readonly ledger: Ledger,
   pub readonly traveled: Position = 0,
+  pub readonly has_ended: Bool = false,
 }
   claim @ledger.ticketed_to <= @traveled
 
@@ -42,6 +43,17 @@ pub spec fn Roll.plan_at(self, traveled: Position, is_end: Bool) -> [Position] {
 
 pub fn Roll.new(machine: Machine, take grades: List<Grade>) -> Roll {
   Roll { machine, ledger: Ledger(grades) }
+}
+
+// Returns none if no roll could be in that state.
+pub fn Roll.restore(
+  machine: Machine,
+  take ledger: Ledger,
+  traveled: Position,
+  has_ended: Bool,
+) -> Roll? {
+  if ledger.ticketed_to > traveled { return none }
+  Roll { machine, ledger, traveled, has_ended }
 }
 
 // Returns the tickets that the flaw came too late for, corrected.
@@ -93,6 +105,7 @@ pub fn Roll.finish(edit self, length: Position) -> Closing {
   @traveled = length
   cuts = @cut_before(length, is_end: true)
   last: Ticket? = if @ledger.ticketed_to < length { @ledger.issue(length) } else { none }
+  @has_ended = true
   Closing { cuts, last, totals: @ledger.totals() }
 }
 
