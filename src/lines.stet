@@ -1,8 +1,25 @@
 // README.md's two tables of lines, written for the claims. This shares no code with protocol.stet's
 // reading and writing, so that one slip can't change both.
-import ./ledger { Ticket }
-import ./protocol { Answer, Command, Refusal }
+import ./ledger { Ticket, Totals }
+import ./protocol { Answer, Command, Refusal, Request }
 import ./roll { Closing }
+
+// Whether a line stands for the request.
+pub spec fn asks(line: [u8], request: Request) -> Bool {
+  words = line.word_list()
+  is_utf8(line) and match request {
+    :command(command) => spells(line, command)
+    :named_roll(machine, name) => words.size == 5
+      and words[0] == "roll"
+      and is_number(words[1], machine.gap)
+      and is_number(words[2], machine.lead)
+      and is_number(words[3], machine.step)
+      and words[4] == name
+      and is_name(name)
+    :tickets(name) =>
+      words.size == 2 and words[0] == "tickets" and words[1] == name and is_name(name)
+  }
+}
 
 // Whether a line from the table stands for the command.
 pub spec fn spells(line: [u8], command: Command) -> Bool {
@@ -49,9 +66,10 @@ pub spec fn answer_lines(answer: Answer) -> [u8] {
   match answer {
     :done => line_of(["ok"])
     :cuts(tickets) => cut_lines(tickets) + line_of(["ok"])
-    :regrades(tickets) =>
-      tickets.flat_map(ticket => ticket_line("regrade", ticket)) + line_of(["ok"])
-    :closed(closing) => closing_lines(closing) + line_of(["ok"])
+    :regrades(tickets) => ticket_lines("regrade", tickets) + line_of(["ok"])
+    :closed(closing, _) => closing_lines(closing) + line_of(["ok"])
+    :listed(listing) =>
+      ticket_lines("ticket", listing.tickets) + total_line(listing.totals) + line_of(["ok"])
   }
 }
 
@@ -63,15 +81,27 @@ pub spec fn refusal_line(refusal: Refusal) -> [u8] {
     :no_flaw => line_of(["refused", "no_flaw"])
     :roll_running => line_of(["refused", "roll_running"])
     :moved_back => line_of(["refused", "moved_back"])
+    :not_saving => line_of(["refused", "not_saving"])
+    :name_taken => line_of(["refused", "name_taken"])
+    :unknown_roll => line_of(["refused", "unknown_roll"])
     :too_many_flaws => line_of(["bye", "too_many_flaws"])
+    :not_saved => line_of(["bye", "not_saved"])
   }
 }
 
 pub spec fn closing_lines(closing: Closing) -> [u8] {
-  totals = closing.totals
   cut_lines(closing.cuts)
     + (if closing.last is some(last) { ticket_line("ticket", last) } else { [] })
-    + line_of(["total", signed_decimal(totals.pieces), signed_decimal(totals.waste)])
+    + total_line(closing.totals)
+}
+
+pub spec fn total_line(totals: Totals?) -> [u8] {
+  sums = totals else return []
+  line_of(["total", signed_decimal(sums.pieces), signed_decimal(sums.waste)])
+}
+
+pub spec fn ticket_lines(kind: [u8], tickets: [Ticket]) -> [u8] {
+  tickets.flat_map(ticket => ticket_line(kind, ticket))
 }
 
 pub spec fn cut_lines(tickets: [Ticket]) -> [u8] { tickets.flat_map(cut_and_ticket) }

@@ -167,7 +167,7 @@ fn serve_one_table() -> u8 {
     8090,
     listener.Options { ..talk.options, max_connections: 1 },
     _ => {},
-    connection => talk.handle_connection(edit connection),
+    connection => talk.handle_connection(edit connection, none),
     talk.send_goodbye,
   )
   0

@@ -1,11 +1,11 @@
 // The lines that a table sends and receives. README.md describes each one.
 import ./cloth { Flaw, FlawNumber, Length, Points, Position }
 import ./grades { Price }
-import ./ledger { Ticket }
+import ./ledger { Ticket, Totals }
 import ./lines {
-  answer_lines, closing_lines, cut_and_ticket, cut_lines, refusal_line, spells, ticket_line,
+  answer_lines, asks, closing_lines, cut_and_ticket, cut_lines, refusal_line, spells, ticket_line,
 }
-import ./roll { Closing, Machine, Span }
+import ./roll { Closing, Machine, Roll, Span }
 
 pub const max_line_size = 256
 
@@ -30,14 +30,21 @@ pub type Command =
   | at(Position)
   | end(Position)
 
+// A command concerns the connection's own roll, and the other requests a named one.
+pub type Request = command(Command) | named_roll(Machine, Text) | tickets(Text)
+
 pub type Answer =
   | done
   | cuts(List<Ticket>)      // a cut at the end of each ticket
   | regrades(List<Ticket>)  // corrections to tickets that were already issued
-  | closed(Closing)
+  | closed(Closing, Roll)   // the roll's last lines, and the roll as it ended
+  | listed(Listing)
 
-// Why a well-formed command changed nothing. After a flaw has been turned away the roll can't go
-// on, since its grades would be wrong.
+// A roll's tickets as they now stand, and its totals if it has ended.
+pub data Listing { tickets: List<Ticket>, totals: Totals? }
+
+// Why a well-formed request wasn't done. It changed nothing, unless it's `not_saved`. After a flaw
+// has been turned away the connection can't go on, since the roll's grades would be wrong.
 pub table Refusal | ends_connection: Bool {
   too_many_grades | false
   no_grades       | false
@@ -45,7 +52,28 @@ pub table Refusal | ends_connection: Bool {
   no_flaw         | false
   roll_running    | false
   moved_back      | false
+  not_saving      | false
+  name_taken      | false
+  unknown_roll    | false
   too_many_flaws  | true
+  not_saved       | true
+}
+
+// Returns none if the line isn't a request, or has a name or a number that isn't allowed.
+pub fn parse_request(line: [u8]) -> Request? {
+  claim never panics
+  claim if result is some(request) { asks(line, request) }
+  claim every request: Request {
+    if asks(line, request) { result == request }
+  }
+
+  if parse_command(line) is some(command) { return :command(command) }
+  match (try line.utf8()).words().list() {
+    ["roll", gap, lead, step, name] if is_name(name) =>
+      :named_roll(try parse_machine(gap, lead, step), name)
+    ["tickets", name] if is_name(name) => :tickets(name)
+    else => none
+  }
 }
 
 // Returns none if the line isn't a command, or has a number that's out of range.
@@ -74,11 +102,11 @@ pub fn parse_command(line: [u8]) -> Command? {
 fn parse_grade(name: Str, from: Str, to: Str, points: Str, price: Price?) -> GradeLine? {
   shortest = try Length.of(try number(from))
   longest = try Length.of(try number(to))
-  if not is_grade_name(name) or shortest < shortest_piece or shortest > longest { return none }
+  if not is_name(name) or shortest < shortest_piece or shortest > longest { return none }
   GradeLine { name, shortest, longest, max_points: try Points.of(try number(points)), price }
 }
 
-fn is_grade_name(name: Str) -> Bool {
+fn is_name(name: Str) -> Bool {
   name != waste_name
     and name.size <= max_name_size
     and not name.chars.any(c => c.is_unsafe_to_print())
@@ -105,8 +133,9 @@ pub fn format_answer(answer: Answer) -> Text {
   lines = match answer {
     :done => ""
     :cuts(tickets) => format_cuts(tickets)
-    :regrades(tickets) => format_regrades(tickets)
-    :closed(closing) => format_closing(closing)
+    :regrades(tickets) => format_tickets("regrade", tickets)
+    :closed(closing, _) => format_closing(closing)
+    :listed(listing) => format_tickets("ticket", listing.tickets) + format_totals(listing.totals)
   }
 
   lines + "ok\n"
@@ -132,9 +161,9 @@ fn format_cut(ticket: Ticket) -> Text {
   "cut {ticket.to}\n{format_ticket("ticket", ticket)}"
 }
 
-fn format_regrades(tickets: [Ticket]) -> Text {
+fn format_tickets(word: Str, tickets: [Ticket]) -> Text {
   var lines = ""
-  for ticket in tickets { lines += format_ticket("regrade", ticket) }
+  for ticket in tickets { lines += format_ticket(word, ticket) }
   lines
 }
 
@@ -143,7 +172,11 @@ fn format_closing(closing: Closing) -> Text {
 
   var lines = format_cuts(closing.cuts)
   if closing.last is some(last) { lines += format_ticket("ticket", last) }
-  lines + "total {closing.totals.pieces} {closing.totals.waste}\n"
+  lines + format_totals(closing.totals)
+}
+
+fn format_totals(totals: Totals?) -> Text {
+  if totals is some(sums) { "total {sums.pieces} {sums.waste}\n" } else { "" }
 }
 
 fn format_ticket(word: Str, ticket: Ticket) -> Text {

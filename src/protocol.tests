@@ -58,3 +58,12 @@ test "a line that's past a limit isn't a command" {
 }
 
 test "no line makes the parser panic" (line: List<u8>) { _ = parse_command(line) }
+
+test "a roll's name is formed like a grade's" {
+  expect parse_request("roll 500 50 200 ../1ª")
+    == :named_roll(Machine { gap: 500, lead: 50, step: 200 }, "../1ª")
+
+  start = each("roll 500 50 200", "tickets")
+  expect parse_request("{start} {"R".repeat(32)}") is not none
+  expect parse_request("{start} {each("R".repeat(33), "waste", "R\u{1b}", "R 1")}") is none
+}

@@ -109,6 +109,11 @@ pub fn Roll.finish(edit self, length: Position) -> Closing {
   Closing { cuts, last, totals: @ledger.totals() }
 }
 
+// A roll has no totals until it has ended.
+pub fn Roll.totals(self) -> Totals? {
+  if @has_ended { @ledger.totals() } else { none }
+}
+
 fn Roll.earliest_cut(self) -> Int { @traveled - @machine.gap + @machine.lead }
 
 fn Roll.cut_before(edit self, limit: Int, is_end: Bool) -> List<Ticket> {

@@ -16,6 +16,8 @@ pub fn Session.new() -> Session {
   Session {}
 }
 
+pub fn Session.roll(self) -> read Roll { @running else panic("no roll is running") }
+
 // Why a command has to be refused, if it does. The quotas are README.md's, and not the code's.
 spec fn Session.due_refusal(self, command: Command) -> Refusal? {
   match (@running, command) {
@@ -49,7 +51,7 @@ pub fn Session.run(edit self, command: Command) -> Answer fails Refusal uses not
       and every ticket in tickets { can_cut(roll.machine, traveled, ticket.to) }
   }
 
-  claim if succeeds and result is :closed(closing) {
+  claim if succeeds and result is :closed(closing, _) {
     command is :end(length)
       and old @running is some(roll)
       and closing.totals.pieces + closing.totals.waste == length
@@ -141,7 +143,7 @@ pub fn Session.run(edit self, command: Command) -> Answer fails Refusal uses not
   // The end accounts for all of the cloth, and the next roll inherits nothing.
   claim if command is :end(length) and old @running is some(before) and length >= before.traveled {
     succeeds
-      and result is :closed(closing)
+      and result is :closed(closing, _)
       and identical(self, Session {})
       and closing.cuts.map(ticket => ticket.to) == before.plan_at(length, true)
       and covers(before.ledger.tickets + closing.tickets(), length)
@@ -154,7 +156,7 @@ pub fn Session.run(edit self, command: Command) -> Answer fails Refusal uses not
       and every ticket in tickets { is_right(ticket, roll.ledger.grades, roll.ledger.flaws) }
   }
 
-  claim if succeeds and result is :closed(closing) and old @running is some(roll) {
+  claim if succeeds and result is :closed(closing, _) and old @running is some(roll) {
     every ticket in closing.tickets() { is_right(ticket, roll.ledger.grades, roll.ledger.flaws) }
   }
 
@@ -216,6 +218,5 @@ fn Session.finish(edit self, length: Position) -> Answer {
   edit roll = @running else fail Refusal.no_roll
   if length < roll.traveled { fail Refusal.moved_back }
   closing = roll.finish(length)
-  @running = none
-  :closed(closing)
+  :closed(closing, @running.take() else panic("the roll was just finished"))
 }

@@ -2,9 +2,10 @@
 import net
 import tasks
 import server/listener { Connection }
-import ./lines { answer_lines, refusal_line, spells }
-import ./protocol { Command, format_answer, format_refusal, max_line_size, parse_command }
-import ./session { Session }
+import ./desk { Desk }
+import ./lines { answer_lines, asks, refusal_line }
+import ./protocol { Request, format_answer, format_refusal, max_line_size, parse_request }
+import ./shelf { Shelf }
 
 pub const options: listener.Options = listener.Options {
   shutdown_timeout: 4s,
@@ -15,28 +16,32 @@ pub const options: listener.Options = listener.Options {
   limits: tasks.Limits { cpu: :per_slice(10s), memory: 32 << 20 },
 }
 
+// A save opens the folder, the old file and the new one.
+pub const saving_options = listener.Options { ..options, files_per_connection: 3 }
+
 // What's sent for one line, and whether the connection closes after it.
 data Reply { text: Text, is_last: Bool }
 
-fn reply_to(edit session: Session, line: [u8]) -> Reply {
-  // A line is run once, as the command that it spells.
-  claim before Session.run(_, command) { spells(line, command) and not Session.run called }
-  claim Session.run called or every command: Command { not spells(line, command) }
+fn reply_to(edit desk: Desk, line: [u8]) -> Reply {
+  // A line is run once, as the request that it spells.
+  claim before Desk.run(_, request) { asks(line, request) and not Desk.run called }
+  claim Desk.run called or every request: Request { not asks(line, request) }
 
-  claim every Session.run returned answer {
+  claim every Desk.run returned answer {
     result.text == answer_lines(answer) and not result.is_last
   }
 
-  claim every Session.run failed refusal {
-    result.text == refusal_line(refusal) and result.is_last == (refusal is :too_many_flaws)
+  claim every Desk.run failed refusal {
+    result.text == refusal_line(refusal)
+      and result.is_last == (refusal is :too_many_flaws | :not_saved)
   }
 
   // A bad line closes the connection. It may have been a flaw, and grades given without it would be
   // wrong.
-  claim if not Session.run called { result.text == "bye bad_line\n" and result.is_last }
+  claim if not Desk.run called { result.text == "bye bad_line\n" and result.is_last }
 
-  command = parse_command(line) else return Reply { text: "bye bad_line\n", is_last: true }
-  answer = session.run(command) catch refusal {
+  request = parse_request(line) else return Reply { text: "bye bad_line\n", is_last: true }
+  answer = desk.run(request) catch refusal {
     return Reply { text: format_refusal(refusal), is_last: refusal.ends_connection }
   }
 
@@ -57,7 +62,7 @@ fn send_now(edit connection: Connection, text: Str) {
   connection.flush()
 }
 
-pub fn handle_connection(edit connection: Connection) {
+pub fn handle_connection(edit connection: Connection, shelf: read Shelf?) {
   // Each line gets its own reply.
   claim before reply_to(_, line) {
     Connection.read_line.calls.size == reply_to.calls.size + 1
@@ -89,13 +94,13 @@ pub fn handle_connection(edit connection: Connection) {
       and reply.is_last
   }
 
-  var session = Session()
+  var desk = Desk(shelf)
   loop {
     connection.mark_idle()  // A shutdown doesn't wait for a connection that is between requests.
 
     // Other tables' cloth keeps moving while this one works through a backlog of lines.
     if not tasks.yield_now() { fail listener.EndReason.draining }
-    reply = reply_to(edit session, connection.read_line(max_line_size))
+    reply = reply_to(edit desk, connection.read_line(max_line_size))
     send_now(edit connection, reply.text)
     if reply.is_last { return }
   }

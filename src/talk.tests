@@ -46,10 +46,10 @@ fn careless_roll(edit rng: random.Rng) -> List<Text> {
 }
 
 test "whatever a table sends, the answers pass the mill's audit" {
-  var rng = random.new(4), session = Session(), audit = Audit()
+  var rng = random.new(4), desk = Desk(none), audit = Audit()
   for _ in 0..500 {
     for line in careless_roll(edit rng) {
-      reply = reply_to(edit session, line)
+      reply = reply_to(edit desk, line)
       expect not reply.is_last
       audit.check(line, reply.text)
     }
@@ -61,7 +61,7 @@ test "whatever a table sends, the answers pass the mill's audit" {
 // A careful table, which keeps its own positions from the true start of the roll.
 type Table {
   setup: List<Text>,
-  session: Session = Session(),
+  desk: Desk = Desk(none),
   origin: Int = 0,                    // where the server's roll starts
   flaws: List<(Int, Int, Int)> = [],  // start, end and severity
   cuts: List<Int> = [],
@@ -71,7 +71,7 @@ type Table {
 
 // Returns the lines of the answer that come before its `ok`.
 fn Table.say(edit self, line: Str) -> List<Text> {
-  answer = reply_to(edit @session, line).text.strip_suffix("ok\n") else panic("refused: {line}")
+  answer = reply_to(edit @desk, line).text.strip_suffix("ok\n") else panic("refused: {line}")
   answer.lines().map(each => "{each}")
 }
 
@@ -95,7 +95,7 @@ fn Table.send_flaw(edit self, from: Int, to: Int, severity: Int) {
 
 // Starts a roll at the last cut that was heard of, as NOTES.md says to.
 fn Table.connect(edit self) {
-  @session = Session()
+  @desk = Desk(none)
   @origin = @cuts.last() else 0
   for line in copy @setup { expect @say(line) == [] }
   for (from, to, severity) in copy @flaws { @send_flaw(from, to, severity) }
