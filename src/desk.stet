@@ -1,32 +1,45 @@
 // Runs one connection's requests against its session and the shelf of named rolls.
 import server/slots
-import ./protocol { Answer, Command, Listing, Refusal, Request }
+import ./protocol { Answer, Command, Listing, Refusal, Request, Standing }
+import ./register { Hold }
 import ./roll { Machine }
 import ./session { Session }
 import ./shelf { Shelf }
 
-// `name` is that of the session's roll, if it has one.
-pub type Desk { shelf: read Shelf?, session: Session = Session(), name: Text? = none }
+// It has a hold for as long as the session's roll is a named one.
+pub type Desk { shelf: read Shelf?, session: Session = Session(), hold: Hold? = none }
 
 pub fn Desk.new(shelf: read Shelf?) -> Desk { Desk { shelf } }
 
 // After `not_saved` the session may be ahead of the shelf, so the connection has to close.
 pub fn Desk.run(edit self, request: Request) -> Answer fails Refusal {
+  @give_up_taken_roll()
   match request {
     :command(command) => @run_command(command)
     :named_roll(machine, name) => @start(machine, name)
+    :resume(name, standing) => @resume(name, standing)
     :tickets(name) => @list(name)
   }
 }
 
+fn Desk.give_up_taken_roll(edit self) {
+  if @hold is some(hold) and not hold.is_current() {
+    @hold = none
+    @session = Session()
+  }
+}
+
 fn Desk.run_command(edit self, command: Command) -> Answer fails Refusal {
-  name = copy @name else return @session.run(command)
+  name = copy @hold?.name else return @session.run(command)
   shelf = @shelf else fail Refusal.not_saving
   in_turn(name, () => {
+    @give_up_taken_roll()  // The turn before may have been a resume.
     answer = @session.run(command)
+    if @hold is none { return answer }
+
     if answer is :closed(_, ended) {
       shelf.save(name, ended)
-      @name = none
+      @hold = none
     } else {
       shelf.save(name, @session.roll())
     }
@@ -42,11 +55,21 @@ fn Desk.start(edit self, machine: Machine, name: Str) -> Answer fails Refusal {
   in_turn(name, () => {
     if shelf.has(name) { fail Refusal.name_taken }
     shelf.save(name, started.roll())
-    @name = name
+    @hold = Hold(name)
   })
 
   @session = started
   answer
+}
+
+fn Desk.resume(edit self, name: Str, standing: Standing) -> Answer fails Refusal {
+  shelf = @shelf else fail Refusal.not_saving
+  if @session.has_roll() { fail Refusal.roll_running }
+  in_turn(name, () => {
+    resumption = @session.resume(shelf.load(name), standing)
+    if @session.has_roll() { @hold = Hold(name) }
+    :resumed(resumption)
+  })
 }
 
 // This takes no turn, so the office never holds up the roll's table.

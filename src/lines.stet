@@ -1,7 +1,7 @@
 // README.md's two tables of lines, written for the claims. This shares no code with protocol.stet's
 // reading and writing, so that one slip can't change both.
 import ./ledger { Ticket, Totals }
-import ./protocol { Answer, Command, Refusal, Request }
+import ./protocol { Answer, Command, Refusal, Request, Resumption }
 import ./roll { Closing }
 
 // Whether a line stands for the request.
@@ -16,6 +16,12 @@ pub spec fn asks(line: [u8], request: Request) -> Bool {
       and is_number(words[3], machine.step)
       and words[4] == name
       and is_name(name)
+    :resume(name, standing) => words.size == 4
+      and words[0] == "resume"
+      and words[1] == name
+      and is_name(name)
+      and is_number(words[2], standing.tickets)
+      and is_number(words[3], standing.distance)
     :tickets(name) =>
       words.size == 2 and words[0] == "tickets" and words[1] == name and is_name(name)
   }
@@ -68,6 +74,7 @@ pub spec fn answer_lines(answer: Answer) -> [u8] {
     :cuts(tickets) => cut_lines(tickets) + line_of(["ok"])
     :regrades(tickets) => ticket_lines("regrade", tickets) + line_of(["ok"])
     :closed(closing, _) => closing_lines(closing) + line_of(["ok"])
+    :resumed(resumption) => resumption_lines(resumption) + line_of(["ok"])
     :listed(listing) =>
       ticket_lines("ticket", listing.tickets) + total_line(listing.totals) + line_of(["ok"])
   }
@@ -84,6 +91,8 @@ pub spec fn refusal_line(refusal: Refusal) -> [u8] {
     :not_saving => line_of(["refused", "not_saving"])
     :name_taken => line_of(["refused", "name_taken"])
     :unknown_roll => line_of(["refused", "unknown_roll"])
+    :no_ticket => line_of(["refused", "no_ticket"])
+    :too_late => line_of(["refused", "too_late"])
     :too_many_flaws => line_of(["bye", "too_many_flaws"])
     :not_saved => line_of(["bye", "not_saved"])
   }
@@ -93,6 +102,14 @@ pub spec fn closing_lines(closing: Closing) -> [u8] {
   cut_lines(closing.cuts)
     + (if closing.last is some(last) { ticket_line("ticket", last) } else { [] })
     + total_line(closing.totals)
+}
+
+pub spec fn resumption_lines(resumption: Resumption) -> [u8] {
+  line_of(["resumed", signed_decimal(resumption.flaws), signed_decimal(resumption.traveled)])
+    + ticket_lines("regrade", resumption.regrades)
+    + cut_lines(resumption.cuts)
+    + (if resumption.last is some(last) { ticket_line("ticket", last) } else { [] })
+    + total_line(resumption.totals)
 }
 
 pub spec fn total_line(totals: Totals?) -> [u8] {

@@ -3,7 +3,8 @@ import ./cloth { Flaw, FlawNumber, Length, Points, Position }
 import ./grades { Price }
 import ./ledger { Ticket, Totals }
 import ./lines {
-  answer_lines, asks, closing_lines, cut_and_ticket, cut_lines, refusal_line, spells, ticket_line,
+  answer_lines, asks, closing_lines, cut_and_ticket, cut_lines, refusal_line, resumption_lines,
+  spells, ticket_line,
 }
 import ./roll { Closing, Machine, Roll, Span }
 
@@ -31,14 +32,34 @@ pub type Command =
   | end(Position)
 
 // A command concerns the connection's own roll, and the other requests a named one.
-pub type Request = command(Command) | named_roll(Machine, Text) | tickets(Text)
+pub type Request =
+  | command(Command)
+  | named_roll(Machine, Text)
+  | resume(Text, Standing)
+  | tickets(Text)
+
+// How far a table had got: it has the first `tickets` tickets, and its cloth stands at `distance`.
+pub data Standing { tickets: TicketCount, distance: Position }
+
+type TicketCount = Int where 0 <= it <= 500_000
 
 pub type Answer =
   | done
   | cuts(List<Ticket>)      // a cut at the end of each ticket
   | regrades(List<Ticket>)  // corrections to tickets that were already issued
   | closed(Closing, Roll)   // the roll's last lines, and the roll as it ended
+  | resumed(Resumption)
   | listed(Listing)
+
+// What a table that resumes a roll has to hear, with every ticket as it now stands.
+pub data Resumption {
+  flaws: Int,
+  traveled: Position,
+  regrades: List<Ticket>,  // the table's tickets that have ever been regraded
+  cuts: List<Ticket>,      // the later tickets that end at a cut
+  last: Ticket?,           // the one that ends with the roll, if the table lacks it
+  totals: Totals?,         // none unless the roll has ended
+}
 
 // A roll's tickets as they now stand, and its totals if it has ended.
 pub data Listing { tickets: List<Ticket>, totals: Totals? }
@@ -55,6 +76,8 @@ pub table Refusal | ends_connection: Bool {
   not_saving      | false
   name_taken      | false
   unknown_roll    | false
+  no_ticket       | false
+  too_late        | false
   too_many_flaws  | true
   not_saved       | true
 }
@@ -71,6 +94,10 @@ pub fn parse_request(line: [u8]) -> Request? {
   match (try line.utf8()).words().list() {
     ["roll", gap, lead, step, name] if is_name(name) =>
       :named_roll(try parse_machine(gap, lead, step), name)
+    ["resume", name, tickets, distance] if is_name(name) => :resume(name, Standing {
+      tickets: try TicketCount.of(try number(tickets)),
+      distance: try Position.of(try number(distance)),
+    })
     ["tickets", name] if is_name(name) => :tickets(name)
     else => none
   }
@@ -135,6 +162,7 @@ pub fn format_answer(answer: Answer) -> Text {
     :cuts(tickets) => format_cuts(tickets)
     :regrades(tickets) => format_tickets("regrade", tickets)
     :closed(closing, _) => format_closing(closing)
+    :resumed(resumption) => format_resumption(resumption)
     :listed(listing) => format_tickets("ticket", listing.tickets) + format_totals(listing.totals)
   }
 
@@ -173,6 +201,16 @@ fn format_closing(closing: Closing) -> Text {
   var lines = format_cuts(closing.cuts)
   if closing.last is some(last) { lines += format_ticket("ticket", last) }
   lines + format_totals(closing.totals)
+}
+
+fn format_resumption(resumption: Resumption) -> Text {
+  claim result == resumption_lines(resumption)
+
+  var lines = "resumed {resumption.flaws} {resumption.traveled}\n"
+  lines += format_tickets("regrade", resumption.regrades)
+  lines += format_cuts(resumption.cuts)
+  if resumption.last is some(last) { lines += format_ticket("ticket", last) }
+  lines + format_totals(resumption.totals)
 }
 
 fn format_totals(totals: Totals?) -> Text {

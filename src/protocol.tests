@@ -63,7 +63,16 @@ test "a roll's name is formed like a grade's" {
   expect parse_request("roll 500 50 200 ../1ª")
     == :named_roll(Machine { gap: 500, lead: 50, step: 200 }, "../1ª")
 
-  start = each("roll 500 50 200", "tickets")
-  expect parse_request("{start} {"R".repeat(32)}") is not none
-  expect parse_request("{start} {each("R".repeat(33), "waste", "R\u{1b}", "R 1")}") is none
+  line = each("roll 500 50 200 NAME", "resume NAME 0 0", "tickets NAME")
+  expect parse_request(line.replace("NAME", "R".repeat(32))) is not none
+  expect parse_request(line.replace("NAME", each("R".repeat(33), "waste", "R\u{1b}", "R 1")))
+    is none
+}
+
+test "a resume's numbers run from 0 to 500,000" {
+  expect parse_request("resume R 500000 0")
+    == :resume("R", Standing { tickets: 500_000, distance: 0 })
+  expect parse_request("resume R 0 500000")
+    == :resume("R", Standing { tickets: 0, distance: 500_000 })
+  expect parse_request("resume R {each("500001 0", "0 500001", "-1 0", "0 -1", "0")}") is none
 }

@@ -2,12 +2,16 @@
 import ./cloth { Flaw, FlawNumber, Position, max_flaws }
 import ./grades { Grade, default_price, is_default_price, max_grades }
 import ./ledger {
-  covers, follows, is_extended, is_right, is_total_of, newly_touched_by, touched_by,
+  Ticket, covers, follows, is_extended, is_right, is_total_of, newly_touched_by, touched_by,
 }
-import ./protocol { Answer, Command, GradeLine, Refusal }
+import ./protocol { Answer, Command, GradeLine, Refusal, Resumption, Standing }
 import ./roll { Machine, Roll, can_cut }
 
-pub type Session { next_grades: List<Grade> = [], running: Roll? = none }
+pub type Session {
+  next_grades: List<Grade> = [],
+  running: Roll? = none,
+  resumed_at: Position = 0,  // where the cloth stood when the running roll was resumed, if it was
+}
   claim @running is none or @next_grades.is_empty()
 
 pub fn Session.new() -> Session {
@@ -15,6 +19,8 @@ pub fn Session.new() -> Session {
 
   Session {}
 }
+
+pub fn Session.has_roll(self) -> Bool { @running is not none }
 
 pub fn Session.roll(self) -> read Roll { @running else panic("no roll is running") }
 
@@ -29,6 +35,8 @@ spec fn Session.due_refusal(self, command: Command) -> Refusal? {
     (some(roll), :extend(number, _)) if number > roll.ledger.flaws.size => :no_flaw
     (some(roll), :extend(number, to)) if to < roll.ledger.flaws[number - 1].to => :moved_back
     (some(roll), :at(traveled) | :end(traveled)) if traveled < roll.traveled => :moved_back
+    (some(roll), :at(traveled) | :end(traveled)) if @resumed_at - traveled > roll.machine.lead =>
+      :moved_back
     else => none
   }
 }
@@ -129,7 +137,7 @@ pub fn Session.run(edit self, command: Command) -> Answer fails Refusal uses not
   // Those are for the planned cuts that can't wait another step.
   claim if command is :at(traveled)
       and old @running is some(before)
-      and traveled >= before.traveled {
+      and traveled >= max(before.traveled, old @resumed_at - before.machine.lead) {
     succeeds
       and result is :cuts(tickets)
       and @running is some(after)
@@ -141,7 +149,9 @@ pub fn Session.run(edit self, command: Command) -> Answer fails Refusal uses not
   }
 
   // The end accounts for all of the cloth, and the next roll inherits nothing.
-  claim if command is :end(length) and old @running is some(before) and length >= before.traveled {
+  claim if command is :end(length)
+      and old @running is some(before)
+      and length >= max(before.traveled, old @resumed_at - before.machine.lead) {
     succeeds
       and result is :closed(closing, _)
       and identical(self, Session {})
@@ -210,13 +220,52 @@ fn Session.extend_flaw(edit self, number: FlawNumber, to: Position) -> Answer {
 
 fn Session.advance(edit self, traveled: Position) -> Answer {
   edit roll = @running else fail Refusal.no_roll
-  if traveled < roll.traveled { fail Refusal.moved_back }
+  if is_behind(roll, @resumed_at, traveled) { fail Refusal.moved_back }
   :cuts(roll.advance(traveled))
 }
 
 fn Session.finish(edit self, length: Position) -> Answer {
   edit roll = @running else fail Refusal.no_roll
-  if length < roll.traveled { fail Refusal.moved_back }
+  if is_behind(roll, @resumed_at, length) { fail Refusal.moved_back }
   closing = roll.finish(length)
+  @resumed_at = 0
   :closed(closing, @running.take() else panic("the roll was just finished"))
+}
+
+// A report that's repeated after a resume may trail the cloth, but only by the lead that its cuts
+// have to spare.
+fn is_behind(roll: Roll, resumed_at: Position, traveled: Position) -> Bool {
+  traveled < roll.traveled or traveled + roll.machine.lead < resumed_at
+}
+
+// Goes on with a kept roll, which becomes the running one unless it has ended.
+pub fn Session.resume(edit self, take roll: Roll, standing: Standing) -> Resumption fails Refusal
+    uses nothing {
+  proved require not @has_roll()
+
+  tickets = roll.ledger.tickets
+  if standing.tickets > tickets.size { fail Refusal.no_ticket }
+  if standing.distance < roll.traveled { fail Refusal.moved_back }
+
+  var cuts = copy tickets[standing.tickets..]
+  last: Ticket? = if roll.has_ended { cuts.pop() } else { none }
+  knife = standing.distance - roll.machine.gap
+  if cuts.any(ticket => ticket.to < knife) { fail Refusal.too_late }
+
+  resumption = Resumption {
+    flaws: roll.ledger.flaws.size,
+    traveled: roll.traveled,
+    regrades: tickets[..standing.tickets].filter(ticket => ticket.is_regraded),
+    cuts,
+    last,
+    totals: roll.totals(),
+  }
+
+  self = if roll.has_ended {
+    Session {}
+  } else {
+    Session { running: roll, resumed_at: standing.distance }
+  }
+
+  resumption
 }
