@@ -1,7 +1,7 @@
 // Runs one connection's requests against its session and the shelf of named rolls.
 import server/slots
 import ./protocol { Answer, Command, Listing, Refusal, Request, Standing }
-import ./register { Hold }
+import ./register { Hold, Register }
 import ./roll { Machine }
 import ./session { Session }
 import ./shelf { Shelf }
@@ -19,6 +19,7 @@ pub fn Desk.run(edit self, request: Request) -> Answer fails Refusal {
     :named_roll(machine, name) => @start(machine, name)
     :resume(name, standing) => @resume(name, standing)
     :tickets(name) => @list(name)
+    :forget(name) => @forget(name)
   }
 }
 
@@ -53,8 +54,7 @@ fn Desk.start(edit self, machine: Machine, name: Str) -> Answer fails Refusal {
   var started = copy @session
   answer = started.run(:roll(machine))
   in_turn(name, () => {
-    if shelf.has(name) { fail Refusal.name_taken }
-    shelf.save(name, started.roll())
+    shelf.add(name, started.roll())
     @hold = Hold(name)
   })
 
@@ -77,6 +77,15 @@ fn Desk.list(self, name: Str) -> Answer fails Refusal {
   shelf = @shelf else fail Refusal.not_saving
   roll = shelf.load(name)
   :listed(Listing { tickets: roll.ledger.tickets, totals: roll.totals() })
+}
+
+fn Desk.forget(self, name: Str) -> Answer fails Refusal {
+  shelf = @shelf else fail Refusal.not_saving
+  in_turn(name, () => {
+    if Register.is_held(name) { fail Refusal.roll_running }
+    shelf.remove(name)
+    :done
+  })
 }
 
 // Other connections run during a save, so those that act on one roll take turns.

@@ -1,4 +1,5 @@
 // These tests run the real main with a data folder, on a simulated disk, network and clock.
+import codec
 import tasks
 import server/scenarios {
   checkpoint, close, kill, power_loss, read_file, run_command, send_sigterm, set_disk_fault, start,
@@ -8,9 +9,9 @@ import ./main
 
 with scenarios
 
-fn with_server(scene: fn()) {
-  scenarios.run(main.main, settings: ["--listen", "127.0.0.1:8090", "--data", "mill/rolls"], scene)
-}
+const settings: [Str] = ["--listen", "127.0.0.1:8090", "--data", "mill/rolls"]
+
+fn with_server(scene: fn()) { scenarios.run(main.main, settings: settings, scene) }
 
 // Sends text on the named connection, which stays open, and returns what arrives within a second.
 fn send(connection: Str, text: Str) -> Text {
@@ -111,7 +112,7 @@ test "names that look alike, or like paths, are different rolls in the folder" {
 }
 
 test "without a data folder, the lines for named rolls are refused before all else" {
-  line = each("roll 500 50 200 R1", "resume R1 0 0", "tickets R1")
+  line = each("roll 500 50 200 R1", "resume R1 0 0", "tickets R1", "forget R1")
   scenarios.run(main.main, settings: ["--listen", "127.0.0.1:8090"], () => {
     expect send("a", "{line}\n") == "refused not_saving\n"
     expect send("a", "{grades}roll 500 50 200\n{line}\n") == "ok\nok\nok\nrefused not_saving\n"
@@ -150,6 +151,8 @@ test "a damaged roll isn't taken for an unknown one" {
     expect send("d", "resume R1 0 1000\n") == "bye not_saved\n"
     expect since.was_logged("5231.roll")
     expect send("c", "{grades}roll 500 50 200 R1\n") == "ok\nok\nrefused name_taken\n"
+    close("a")
+    expect send("c", "forget R1\nroll 500 50 200 R1\n") == "ok\nok\n"
   })
 }
 
@@ -199,6 +202,7 @@ test "a resume that doesn't fit the roll is refused, and so is a report far behi
 test "a resume takes the roll from a connection that still looks alive" {
   with_server(() => {
     open_roll("a")
+    expect send("b", "tickets R1\nforget R1\n") == "{two_tickets}ok\nrefused roll_running\n"
     expect send("b", "resume R1 2 1000\n") == "resumed 2 1000\nok\n"
     expect send("a", "flaw 10 5 99\n") == "refused no_roll\n"
     expect send("a", "tickets R1\n") == "{two_tickets}ok\n"
@@ -206,6 +210,7 @@ test "a resume takes the roll from a connection that still looks alive" {
     // The first can take it back, and the second's end then doesn't disturb it.
     expect send("a", "resume R1 2 1000\n") == "resumed 2 1000\nok\n"
     close("b")
+    expect send("a", "forget R1\n") == "refused roll_running\n"
     expect send("a", "at 1200\n") == "cut 900\nticket 3 600 900 A 0\nok\n"
   })
 }
@@ -261,4 +266,69 @@ test "a roll that's resumed straight after waste doesn't bet" {
       == "cut 8010\nticket 2 5010 8010 S 0\ncut 10010\nticket 3 8010 10010 waste 99\n"
         + "cut 13010\nticket 4 10010 13010 S 0\nticket 5 13010 15000 waste 0\ntotal 6000 9000\nok\n"
   })
+}
+
+test "a roll that's forgotten frees its name, and leaves nothing to the next" {
+  with_server(() => {
+    open_roll("a")
+    _ = send("a", "end 1200\n")
+    interrupt(:shutdown)
+    _ = send("a", "resume R1 2 1230\ngrade A 300 300 8\n")
+    expect send("a", "roll 500 50 200 R1\n") == "refused name_taken\n"
+    expect send("a", "forget R1\ntickets R1\nforget R1\n")
+      == "ok\n" + "refused unknown_roll\n".repeat(2)
+    expect send("a", "roll 500 50 200 R1\n") == "ok\n"
+    interrupt(:shutdown)
+    expect send("a", "resume R1 0 0\n") == "resumed 0 0\nok\n"
+  })
+}
+
+test "a roll can be forgotten for good once its connection has ended" {
+  how = each(Break.all)
+  with_server(() => {
+    open_roll("a")
+    interrupt(how)
+    expect send("a", "forget R1\n") == "ok\n"
+    interrupt(:power_cut)
+    expect send("a", "resume R1 0 1000\n") == "refused unknown_roll\n"
+  })
+}
+
+test "a connection that was told goodbye no longer has its roll, though it's still open" {
+  line = each("nonsense", "x".repeat(300))
+  with_server(() => {
+    open_roll("a")
+    expect send("a", "{line}\n") == "bye bad_line\n"
+    expect send("b", "forget R1\n") == "ok\n"
+  })
+}
+
+test "10,000 rolls are kept, and no more" {
+  paths = List.filled_by(9998, i => "mill/rolls/{codec.hex("old-{i}")}.roll") + ["mill/rolls/notes"]
+  scenarios.run(
+    main.main,
+    settings: settings,
+    files: paths.map(path => (path[..], "".bytes)),
+    () => {
+      open_roll("a")
+
+      // A roll that wasn't saved takes no place.
+      set_disk_fault(:full)
+      expect send("b", "{grades}roll 500 50 200 lost\n") == "ok\nok\nbye not_saved\n"
+
+      set_disk_fault(:slow(10ms))
+      answers = tasks.map_index(2, i => {
+        _ = send("table-{i}", grades)
+        send("table-{i}", "roll 500 50 200 new-{i}\n")
+      })
+
+      expect answers.sorted() == ["ok\n", "refused too_many_rolls\n"]
+
+      set_disk_fault(:ok)
+      interrupt(:crash)
+      expect send("a", "{grades}roll 500 50 200 R1\nroll 500 50 200 R2\n")
+        == "ok\nok\nrefused name_taken\nrefused too_many_rolls\n"
+      expect send("a", "forget old-7\nroll 500 50 200 R2\n") == "ok\nok\n"
+    },
+  )
 }

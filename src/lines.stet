@@ -24,6 +24,7 @@ pub spec fn asks(line: [u8], request: Request) -> Bool {
       and is_number(words[3], standing.distance)
     :tickets(name) =>
       words.size == 2 and words[0] == "tickets" and words[1] == name and is_name(name)
+    :forget(name) => words.size == 2 and words[0] == "forget" and words[1] == name and is_name(name)
   }
 }
 
@@ -90,6 +91,7 @@ pub spec fn refusal_line(refusal: Refusal) -> [u8] {
     :moved_back => line_of(["refused", "moved_back"])
     :not_saving => line_of(["refused", "not_saving"])
     :name_taken => line_of(["refused", "name_taken"])
+    :too_many_rolls => line_of(["refused", "too_many_rolls"])
     :unknown_roll => line_of(["refused", "unknown_roll"])
     :no_ticket => line_of(["refused", "no_ticket"])
     :too_late => line_of(["refused", "too_late"])

@@ -37,6 +37,7 @@ pub type Request =
   | named_roll(Machine, Text)
   | resume(Text, Standing)
   | tickets(Text)
+  | forget(Text)
 
 // How far a table had got: it has the first `tickets` tickets, and its cloth stands at `distance`.
 pub data Standing { tickets: TicketCount, distance: Position }
@@ -75,6 +76,7 @@ pub table Refusal | ends_connection: Bool {
   moved_back      | false
   not_saving      | false
   name_taken      | false
+  too_many_rolls  | false
   unknown_roll    | false
   no_ticket       | false
   too_late        | false
@@ -99,6 +101,7 @@ pub fn parse_request(line: [u8]) -> Request? {
       distance: try Position.of(try number(distance)),
     })
     ["tickets", name] if is_name(name) => :tickets(name)
+    ["forget", name] if is_name(name) => :forget(name)
     else => none
   }
 }

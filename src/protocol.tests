@@ -63,7 +63,7 @@ test "a roll's name is formed like a grade's" {
   expect parse_request("roll 500 50 200 ../1ª")
     == :named_roll(Machine { gap: 500, lead: 50, step: 200 }, "../1ª")
 
-  line = each("roll 500 50 200 NAME", "resume NAME 0 0", "tickets NAME")
+  line = each("roll 500 50 200 NAME", "resume NAME 0 0", "tickets NAME", "forget NAME")
   expect parse_request(line.replace("NAME", "R".repeat(32))) is not none
   expect parse_request(line.replace("NAME", each("R".repeat(33), "waste", "R\u{1b}", "R 1")))
     is none

@@ -5,8 +5,10 @@ import file_changes
 import io
 import ./protocol { Refusal }
 import ./record { decode_roll, encode_roll }
+import ./register { Register }
 import ./roll { Roll }
 
+const max_rolls = 10_000
 const suffix = ".roll"
 
 pub type Shelf { folder: io.Folder, lock: io.Lock }
@@ -20,6 +22,11 @@ pub fn Shelf.open(path: Path) -> Shelf fails io.Error {
   // A full disk will do, since forgetting rolls is the way to make room.
   folder.save(".probe", [], durable: false) catch io.Error { reason: :full, .. } {}
   folder.remove(".probe")
+
+  for file in folder.list_names() {
+    if file.ends_with(suffix) { Register.note_file(file, true) }
+  }
+
   Shelf { folder, lock }
 }
 
@@ -31,8 +38,39 @@ pub fn Shelf.save(self, name: Str, roll: Roll) fails Refusal {
   @folder.save(file_of(name), encode_roll(roll)) catch e { fail not_saved(e) }
 }
 
-pub fn Shelf.has(self, name: Str) -> Bool fails Refusal {
-  @folder.exists(file_of(name)) catch e { fail not_saved(e) }
+pub fn Shelf.add(self, name: Str, roll: Roll) fails Refusal {
+  if @look_for(name) { fail Refusal.name_taken }
+  if Register.file_count() >= max_rolls { fail Refusal.too_many_rolls }
+  Register.note_file(file_of(name), true)
+  @save(name, roll) catch refusal {
+    _ = @look_for(name)
+    fail refusal
+  }
+}
+
+pub fn Shelf.remove(self, name: Str) fails Refusal {
+  if not @look_for(name) { fail Refusal.unknown_roll }
+  @folder.remove(file_of(name)) catch e {
+    refusal = not_saved(e)
+    _ = @look_for(name)
+    fail refusal
+  }
+
+  Register.note_file(file_of(name), false)
+}
+
+// Returns whether the roll is kept, and corrects the count, which a failure leaves in doubt.
+fn Shelf.look_for(self, name: Str) -> Bool fails Refusal {
+  is_kept = @folder.exists(file_of(name)) catch e { fail not_saved(e) }
+  Register.note_file(file_of(name), is_kept)
+  @settle()
+  is_kept
+}
+
+// What was just read may come from a change that was cut short. This comes before any answer that
+// rests on it, so that a power cut can't take the answer back.
+fn Shelf.settle(self) fails Refusal {
+  @folder.sync() catch e { fail not_saved(e) }
 }
 
 pub fn Shelf.load(self, name: Str) -> Roll fails Refusal {
@@ -40,8 +78,7 @@ pub fn Shelf.load(self, name: Str) -> Roll fails Refusal {
     fail if e.reason is :missing { Refusal.unknown_roll } else { not_saved(e) }
   }
 
-  // The save that wrote this may have been cut short, and a power cut could still undo it.
-  @folder.sync() catch e { fail not_saved(e) }
+  @settle()
 
   // The largest roll takes long enough to hold up other tables' cuts.
   decoded = cores.compute(() => decode_roll(contents)) else fail Refusal.not_saved
