@@ -1,0 +1,331 @@
+// A table that does as README.md says, against the real main, with breaks wherever they may fall.
+import random
+import tasks
+import server/scenarios { Reply, close, kill, power_loss, set_disk_fault, start, wait, write_bytes }
+import ./audit { int }
+import ./main
+
+with scenarios
+
+const gap = 120
+const lead = 30
+const setup = "grade A 80 160 4\ngrade B 50 110 12\nroll {gap} {lead} 40"
+
+fn with_server(scene: fn()) {
+  scenarios.run(main.main, settings: ["--listen", "127.0.0.1:8090", "--data", "rolls"], scene)
+}
+
+fn send(connection: Str, lines: [Text]) -> List<Text> {
+  whole_lines(write_bytes(connection, "{lines.join("\n")}\n", 1s))
+}
+
+fn whole_lines(reply: Reply) -> List<Text> {
+  text = reply.bytes().utf8_lossy()
+  text.lines()[..text.count("\n")].map(line => "{line}")
+}
+
+// All that a table has to show for a roll.
+data Outcome { cuts: List<Int> = [], tickets: List<Text> = [], total: Text? = none }
+
+type Table {
+  name: Text,
+  lines: List<Text>,  // all that it has to say after its `roll`
+  done: Int = 0,      // how many of those it needn't send again
+  distance: Int = 0,  // where its cloth stands
+  connection: Text = "",
+  connections: Int = 0,
+  is_connected: Bool = false,
+  outcome: Outcome = Outcome {},
+}
+
+fn Table.start(name: Str, take lines: List<Text>) -> Table {
+  expect send(name, ["{setup} {name}"]) == ["ok", "ok", "ok"]
+  Table { name, lines, connection: name, is_connected: true }
+}
+
+fn distance_in(line: Str) -> Int? {
+  ["at" | "end", distance] = line.words().list() else return none
+  int(distance)
+}
+
+fn Table.repeats_distance(self, index: Int) -> Bool {
+  distance = distance_in(@lines[index]) else return false
+  @lines[..index].any(line => distance_in(line) == distance)
+}
+
+// Up to `size` lines that can be sent without waiting for an answer.
+fn Table.next_lines(self, size: Int) -> List<Text> {
+  var lines = List<Text>(), is_repeating = false
+  for index in @done..min(@done + size, @lines.size) {
+    line = @lines[index]
+    if distance_in(line) is some(distance) and distance > @stops_at() { break }
+    if is_repeating and line.starts_with("extend ") { break }
+    if @repeats_distance(index) { is_repeating = true }
+    lines.push(line)
+  }
+
+  lines
+}
+
+// The cloth stops a lead past the first report that's unanswered.
+fn Table.stops_at(self) -> Int {
+  (@lines[@done..].filter_map(distance_in).first() else panic("no report is left")) + lead
+}
+
+// Takes in what arrived, and returns how many answers were whole.
+fn Table.hear(edit self, lines: [Text]) -> Int {
+  var answers = 0
+  for i, line in lines {
+    match line.words().list() {
+      ["cut", at] => expect int(at) >= @distance - gap
+      ["ticket", number, from, to, grade, points] => {
+        expect int(number) == @outcome.tickets.size + 1
+        if i > 0 and lines[i - 1] == "cut {to}" { @outcome.cuts.push(int(to)) }
+        @outcome.tickets.push("{from} {to} {grade} {points}")
+      }
+      ["regrade", number, from, to, grade, points] => {
+        expect @outcome.tickets[int(number) - 1].starts_with("{from} {to} ")
+        @outcome.tickets[int(number) - 1] = "{from} {to} {grade} {points}"
+      }
+      ["total", _, _] => @outcome.total = line
+      ["ok"] => answers += 1
+      ["refused", "moved_back"] if @lines[@done + answers].starts_with("extend ") => answers += 1
+      ["bye", "not_saved" | "shutting_down"] => @is_connected = false
+      else => expect line.starts_with("resumed ")
+    }
+  }
+
+  answers
+}
+
+// Counts as done the lines up to the last flaw or report that the roll is sure to have.
+fn Table.skip_saved(edit self, flaws: Int, last: Int) {
+  var number = 0
+  for index, line in @lines {
+    if line.starts_with("flaw ") { number += 1 }
+    is_saved = match distance_in(line) {
+      some(_) if line.starts_with("end ") => false
+      some(distance) => distance < last or (distance == last and not @repeats_distance(index))
+      none => line.starts_with("flaw ") and number <= flaws
+    }
+
+    if is_saved { @done = max(@done, index + 1) }
+  }
+}
+
+// A scene would open a new connection in place of a closed one, so the table has to notice.
+fn Table.say(edit self, lines: [Text]) -> List<Text> {
+  reply = write_bytes(@connection, "{lines.join("\n")}\n", 1s)
+  @is_connected = not reply.is_closed()
+  whole_lines(reply)
+}
+
+// Sends some lines, or resumes, and hears what `arrives` leaves of the answers.
+fn Table.take_turn(edit self, size: Int, arrives: fn(List<Text>) -> List<Text>) {
+  if @is_connected {
+    lines = @next_lines(size)
+    @distance = max(@distance, lines.filter_map(distance_in).max() else 0)
+    heard = arrives(@say(lines))
+    answers = @hear(heard)
+    @done += answers
+    if answers < lines.size { @is_connected = false }
+    return
+  }
+
+  @connections += 1
+  @connection = "{@name}-{@connections}"
+  heard = arrives(@say(["resume {@name} {@outcome.tickets.size} {@distance}"]))
+  if @hear(heard) == 0 {
+    @is_connected = false
+    return
+  }
+
+  ["resumed", flaws, last] = heard[0].words().list() else panic("not resumed: {heard}")
+  @skip_saved(int(flaws), int(last))
+}
+
+fn Table.finish(edit self) {
+  for _ in 0..@lines.size + 3 {
+    if @outcome.total is none { @take_turn(1, lines => copy lines) }
+  }
+}
+
+// What the lines give on a roll that has no name and no break.
+fn unbroken(lines: [Text]) -> Outcome {
+  expect send("steady", [setup]) == ["ok", "ok", "ok"]
+  var table = Table { name: "", lines, connection: "steady", is_connected: true }
+  table.finish()
+  close("steady")
+  expect table.outcome.total is not none
+  table.outcome
+}
+
+// Flaws come on time and late, and so do their extensions. Some reports repeat a distance.
+fn drawn_lines(edit rng: random.Rng) -> List<Text> {
+  var lines = List<Text>(), ends = List<Int>(), traveled = 0
+  for _ in 0..40 {
+    match rng.below(8) {
+      0 | 1 => {
+        from = max(traveled + 40 - rng.below(3) * rng.below(120), 0)
+        length = 1 + rng.below(30)
+        lines.push("flaw {from} {length} {rng.below(14)}")
+        ends.push(from + length)
+      }
+      2 if ends.size > 0 => {
+        index = max(ends.size - 1 - rng.below(2), 0)
+        ends[index] += rng.below(50)
+        lines.push("extend {index + 1} {ends[index]}")
+      }
+      else => {
+        traveled += min(rng.below(4) * rng.below(40), 40)
+        lines.push("at {traveled}")
+      }
+    }
+  }
+
+  lines + ["end {traveled + rng.below(2) * rng.below(40)}"]
+}
+
+test "a table that resumes ends as one that never lost its connection" {
+  set_time_limit(120s)
+  var rng = random.new(each(0..10)), resumes = 0
+  with_server(() => {
+    for number in 0..20 {
+      lines = drawn_lines(edit rng)
+      var table = Table.start("R{number}", lines)
+      while table.outcome.total is none {
+        size = 1 + rng.below(4)
+        is_lost = rng.below(3) == 0
+        table.take_turn(size, answers => {
+          copy answers[..if is_lost { rng.below(answers.size + 1) } else { answers.size }]
+        })
+
+        if not is_lost or table.outcome.total is not none { continue }
+
+        // More lines may have been lost on their way, and the cloth runs on as far as it may.
+        table.is_connected = false
+        table.distance = max(table.distance, table.stops_at() - rng.below(2) * rng.below(60))
+        match rng.below(8) {
+          0 => {
+            kill()
+            start([])
+          }
+          1 => {
+            power_loss()
+            start([])
+          }
+          2..=4 => close(table.connection)
+          else => {}  // The server still takes the connection for alive.
+        }
+      }
+
+      expect table.outcome == unbroken(lines)
+      resumes += table.connections
+    }
+  })
+
+  expect resumes > 100
+}
+
+const short_roll: List<Text> = ["flaw 170 5 99", "at 230", "extend 1 180", "flaw 9 1 5", "end 260"]
+
+test "whatever fails, a ticket that was sent stays, and the roll ends as it would have" {
+  set_time_limit(120s)
+  with_server(() => {
+    expected = unbroken(short_roll)
+    var table = Table.start("R1", short_roll)
+    simulate(() => {
+      for _ in 0..short_roll.size + 1 {
+        if table.outcome.total is none { table.take_turn(1, lines => copy lines) }
+      }
+    })
+
+    power_loss()
+    start([])
+    table.is_connected = false
+    table.finish()
+    expect table.outcome == expected
+    expect listed("office") == expected.tickets
+  })
+}
+
+fn listed(connection: Str) -> List<Text> {
+  send(connection, ["tickets R1"])
+    .filter(line => line.starts_with("ticket "))
+    .map(line => line.words().list()[2..].join(" "))
+}
+
+test "a ticket that the office has seen outlasts a power cut, even if its line was never answered" {
+  with_server(() => {
+    _ = Table.start("R1", [])
+    seen = simulate(
+      () => tasks.all(
+        () => send("R1", ["end 100"]),
+        () => {
+          wait(2s)
+          listed("office")
+        },
+      )
+    ).1
+
+    power_loss()
+    start([])
+    expect listed("later").first_items(seen.size) == seen
+  })
+}
+
+test "whatever fails, a roll that was started stays, and one that was forgotten is gone" {
+  with_server(() => {
+    _ = send("a", ["{setup} old", "end 100"])
+    (started, forgotten) = simulate(() => {
+      (send("b", ["{setup} new"]), send("c", ["forget old"]) + send("d", ["forget old"]))
+    })
+
+    power_loss()
+    start([])
+    if started.count(line => line == "ok") == 3 {
+      expect send("e", ["resume new 0 0"]) == ["resumed 0 0", "ok"]
+    }
+
+    if forgotten.has("ok") or forgotten.has("refused unknown_roll") {
+      expect send("f", ["tickets old"]) == ["refused unknown_roll"]
+    }
+  })
+}
+
+test "a resume during a save has all that the old connection was told, and the last word" {
+  delay = each(0ms, 5ms, 15ms, 25ms, 45ms)
+  with_server(() => {
+    _ = Table.start("R1", [])
+    set_disk_fault(:slow(10ms))
+    (first, second) = simulate(
+      only: [],
+      () => tasks.all(
+        () => send("R1", List.filled(3, "flaw 0 100 1")),
+        () => {
+          wait(delay)
+          send("b", ["resume R1 0 0", "end 100"])
+        },
+      ),
+    )
+
+    flaws = first.count(line => line == "ok")
+    expect first[flaws..] == List.filled(3 - flaws, "refused no_roll")
+    expect second == ["resumed {flaws} 0", "ok", "ticket 1 0 100 A {flaws}", "total 100 0", "ok"]
+    expect listed("office") == ["0 100 A {flaws}"]
+  })
+}
+
+test "a roll is either forgotten or resumed, and never both" {
+  with_server(() => {
+    _ = Table.start("R1", [])
+    close("R1")
+    set_disk_fault(:slow(10ms))
+    answers = simulate(only: [], () => {
+      tasks.all(() => send("a", ["resume R1 0 0"]), () => send("b", ["forget R1"]))
+    })
+
+    expect answers == (["resumed 0 0", "ok"], ["refused roll_running"])
+      or answers == (["refused unknown_roll"], ["ok"])
+  })
+}
