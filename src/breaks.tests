@@ -200,6 +200,7 @@ test "a table that resumes ends as one that never lost its connection" {
           copy answers[..if is_lost { rng.below(answers.size + 1) } else { answers.size }]
         })
 
+        expect table.connections < 1000  // It isn't being turned away for good.
         if not is_lost or table.outcome.total is not none { continue }
 
         // More lines may have been lost on their way, and the cloth runs on as far as it may.

@@ -1,0 +1,143 @@
+// Runs the built server on a real disk, with the largest and the most named rolls that it allows.
+import codec
+import exec
+import io
+import net
+import settings
+import /src/cloth { Flaw }
+import /src/grades { Grade }
+import /src/ledger { Ledger }
+import /src/record { encode_roll }
+import /src/roll { Machine, Roll }
+
+fn main() {
+  port = settings.port("PORT") else panic("PORT isn't set")
+  other_port = net.Port.of(Int(port) + 1) else panic("no port is left")
+  check_largest_roll(port)
+  check_most_tickets(port)
+  check_most_rolls(port, other_port)
+}
+
+// 5 km with the most flaws but one, cut into the shortest pieces. It's put straight in the folder,
+// since 25,000 saves take minutes on some disks.
+fn check_largest_roll(port: net.Port) {
+  flaws = List.filled_by(19_999, i => Flaw { from: i * 25, to: i * 25 + 1, severity: 1 })
+  put_roll("largest", flaws, every_cm: 50, up_to: 495_000)
+
+  server = start_server(port, "largest")
+  table = net.connect("127.0.0.1", port)
+  expect_ending(ask(table, "resume R1 9900 495001"), "resumed 19999 495001\nok\n")
+  regrades = ask(table, "flaw 0 500000 1").count("regrade ")
+  if regrades != 9900 { panic("{regrades} tickets were corrected") }
+  _ = ask(table, "at 499900")
+  expect_ending(ask(table, "end 500000"), "total 500000 0\nok\n")
+  _ = exec.stop(server, :kill, 10s)
+
+  again = start_server(port, "largest")
+  office = net.connect("127.0.0.1", port)
+  if ask(office, "resume R1 9900 500000").count("regrade ") != 9900 { panic("a regrade was lost") }
+  if ask(office, "tickets R1").count("ticket ") != 10_000 { panic("a ticket was lost") }
+  expect_ending(ask(office, "forget R1"), "ok\n")
+  if io.list_names("largest") != [] { panic("the roll left a file behind") }
+  stop_server(again)
+}
+
+// A table that extends a flaw late at every centimeter gets a ticket for each.
+fn check_most_tickets(port: net.Port) {
+  put_roll("strips", [Flaw { from: 0, to: 500_000, severity: 9 }], every_cm: 1, up_to: 499_999)
+  server = start_server(port, "strips")
+  table = net.connect("127.0.0.1", port)
+  _ = ask(table, "resume R1 499999 500000")
+  _ = ask(table, "flaw 0 500000 1")
+  expect_ending(ask(table, "end 500000"), "total 0 500000\nok\n")
+  if ask(table, "resume R1 500000 500000").count("regrade ") != 499_999 {
+    panic("a regrade was lost")
+  }
+
+  if ask(table, "tickets R1").count("ticket ") != 500_000 { panic("a ticket was lost") }
+  stop_server(server)
+}
+
+fn check_most_rolls(port: net.Port, other_port: net.Port) {
+  io.make_folders("full")
+  for i in 0..9999 {
+    io.save("full/{codec.hex("old-{i}")}.roll", [], durable: false)
+  }
+
+  (full, empty) = (start_server(port, "full"), start_server(other_port, "empty"))
+  tables = [net.connect("127.0.0.1", port), net.connect("127.0.0.1", other_port)]
+  for table in tables {
+    _ = ask(table, "grade A 3000 6000 8")
+    expect_ending(ask(table, "roll 500 50 200 R1"), "ok\n")
+  }
+
+  // The two take turns, so that a slow or busy disk is the same for both.
+  var times = [List<Duration>(), List<Duration>()]
+  for report in 0..201 {
+    for i, table in tables {
+      began = Clock.monotonic()
+      _ = ask(table, "at {report * 200}")
+      times[i].push(Clock.monotonic() - began)
+    }
+  }
+
+  (crowded, alone) = (times[0].sorted()[100], times[1].sorted()[100])
+  if crowded > alone * 3 {
+    panic("a report took {crowded} among 10,000 rolls, and {alone} alone")
+  }
+
+  for line in ["end 40000", "grade A 3000 6000 8"] { _ = ask(tables[0], line) }
+  expect_ending(ask(tables[0], "roll 500 50 200 R2"), "refused too_many_rolls\n")
+
+  stop_server(empty)
+  if exec.wait_for_end(start(other_port, "full")) is not :exited(1) {
+    panic("a second server had the folder")
+  }
+
+  stop_server(full)
+}
+
+// Saves the roll R1, with cuts at even intervals.
+fn put_roll(folder: Path, take flaws: List<Flaw>, every_cm: Int, up_to: Int) {
+  grade = Grade { name: "G".repeat(32), shortest: 50, longest: 50, max_points: 3, price: 1 }
+  var ledger = Ledger([grade], flaws)
+  for to in every_cm..=up_to by every_cm {
+    if to > ledger.ticketed_to { _ = ledger.issue(to) }
+  }
+
+  roll = Roll.restore(Machine { gap: 5000, lead: 50, step: 4900 }, ledger, up_to + 1, false)
+    else panic("not a roll")
+  io.make_folders(folder)
+  io.save("{folder}/{codec.hex("R1")}.roll", encode_roll(roll))
+}
+
+fn start(port: net.Port, folder: Str) -> exec.Child {
+  program = Env.get("PROGRAM") else panic("PROGRAM isn't set")
+  command = exec.any_program(program, ["--listen", "127.0.0.1:{port}", "--data", folder])
+  :started(server) = exec.start(command, exec.Start { output: :pipe, error: :inherit })
+    else panic("the server didn't start")
+  server
+}
+
+fn start_server(port: net.Port, folder: Str) -> exec.Child {
+  server = start(port, folder)
+  if Exec.stream(server, :output)?.next() is none { panic("the server didn't start") }
+  server
+}
+
+fn stop_server(server: exec.Child) { _ = exec.stop(server, :term, 10s) }
+
+fn ask(table: net.Conn, line: Str) -> Text {
+  table.add("{line}\n".bytes)
+  var text = ""
+  while not text.ends_with("ok\n") and not (text.starts_with("refused ") and text.ends_with("\n")) {
+    text += (table.next()
+      else panic("the server hung up at {line}: {text.last_bytes(80)}")).utf8_lossy()
+  }
+
+  text
+}
+
+fn expect_ending(answer: Str, ending: Str) {
+  if not answer.ends_with(ending) { panic("expected {ending}, and got {answer.last_bytes(200)}") }
+}
