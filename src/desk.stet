@@ -13,6 +13,24 @@ pub fn Desk.new(shelf: read Shelf?) -> Desk { Desk { shelf } }
 
 // After `not_saved` the session may be ahead of the shelf, so the connection has to close.
 pub fn Desk.run(edit self, request: Request) -> Answer fails Refusal {
+  // A command is run once, unless it never gets its turn, and its answer is the session's.
+  claim before Session.run(_, given) {
+    not Session.run called and if request is :command(command) { given == command }
+  }
+
+  claim if request is :command(_) and succeeds {
+    last Session.run returned answer and identical(result, answer)
+  }
+
+  claim if request is :command(_) and fails refusal {
+    (refusal is :not_saved and old @hold is not none)
+      or any Session.run failed reason { reason == refusal }
+  }
+
+  claim if @shelf is none and request is not :command(_) {
+    fails refusal and refusal is :not_saving
+  }
+
   @give_up_taken_roll()
   match request {
     :command(command) => @run_command(command)
@@ -32,21 +50,32 @@ fn Desk.give_up_taken_roll(edit self) {
 
 fn Desk.run_command(edit self, command: Command) -> Answer fails Refusal {
   name = copy @hold?.name else return @session.run(command)
-  shelf = @shelf else fail Refusal.not_saving
   in_turn(name, () => {
     @give_up_taken_roll()  // The turn before may have been a resume.
-    answer = @session.run(command)
-    if @hold is none { return answer }
+    @run_and_save(command)
+  })
+}
 
+fn Desk.run_and_save(edit self, command: Command) -> Answer fails Refusal {
+  // A named roll's command has no answer until the roll is saved as the command left it.
+  claim if succeeds and old @hold is some(hold) {
+    last Shelf.save(_, name, saved) returned _
+      and name == hold.name
+      and saved == if result is :closed(_, ended) { ended } else { @session.roll() }
+  }
+
+  answer = @session.run(command)
+  if @hold is some(hold) {
+    shelf = @shelf else panic("a roll is held with no shelf")
     if answer is :closed(_, ended) {
-      shelf.save(name, ended)
+      shelf.save(hold.name, ended)
       @hold = none
     } else {
-      shelf.save(name, @session.roll())
+      shelf.save(hold.name, @session.roll())
     }
+  }
 
-    answer
-  })
+  answer
 }
 
 fn Desk.start(edit self, machine: Machine, name: Str) -> Answer fails Refusal {

@@ -26,7 +26,7 @@ pub type Ledger {
   // Every ticket is right for all the flaws that have been reported, whenever that was.
   claim every ticket in @tickets { is_right(ticket, @grades, @flaws) }
 
-  // No flaw is forgotten or shrinks, and no cut is moved or taken back.
+  // No flaw is forgotten or shrinks, no cut is moved or taken back, and no regrade is forgotten.
   claim every method { follows(old self, self) }
 
 pub spec fn follows(before: Ledger, after: Ledger) -> Bool {
@@ -34,7 +34,9 @@ pub spec fn follows(before: Ledger, after: Ledger) -> Bool {
     and after.flaws.size >= before.flaws.size
     and (every i, flaw in before.flaws { grew_from(flaw, after.flaws[i]) })
     and after.tickets.size >= before.tickets.size
-    and every i, ticket in before.tickets { after.tickets[i].to == ticket.to }
+    and every i, ticket in before.tickets {
+      after.tickets[i].to == ticket.to and if ticket.is_regraded { after.tickets[i].is_regraded }
+    }
 }
 
 spec fn grew_from(before: Flaw, after: Flaw) -> Bool {
@@ -96,6 +98,7 @@ pub fn Ledger.issue(edit self, to: Position, is_regraded: Bool = false) -> Ticke
   proved require to > @ticketed_to
   claim result.from == old @ticketed_to and result.to == to and @ticketed_to == to
   claim @tickets == old @tickets + [result]
+  claim result.is_regraded == is_regraded
 
   from = @ticketed_to
   points = @flaws.sum(flaw => if flaw.touches(from, to) { Int(flaw.severity) } else { 0 })
@@ -115,7 +118,7 @@ pub fn Ledger.add_flaw(edit self, flaw: Flaw) -> List<Ticket> {
   claim @tickets.size == (old @tickets).size
   claim every i, ticket in @tickets { ticket == (old @tickets)[i] or result.has(ticket) }
 
-  claim every ticket in result { @tickets.has(ticket) }
+  claim every ticket in result { @tickets.has(ticket) and ticket.is_regraded }
   claim result == touched_by(flaw, @tickets)
 
   @flaws.push(flaw)
@@ -136,7 +139,7 @@ pub fn Ledger.extend_flaw(edit self, index: Int, to: Position) -> List<Ticket> {
   claim @tickets.size == (old @tickets).size
   claim every i, ticket in @tickets { ticket == (old @tickets)[i] or result.has(ticket) }
 
-  claim every ticket in result { @tickets.has(ticket) }
+  claim every ticket in result { @tickets.has(ticket) and ticket.is_regraded }
   claim result == newly_touched_by((old @flaws)[index], to, @tickets)
 
   flaw = @flaws[index]

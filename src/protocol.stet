@@ -4,7 +4,7 @@ import ./grades { Price }
 import ./ledger { Ticket, Totals }
 import ./lines {
   answer_lines, asks, closing_lines, cut_and_ticket, cut_lines, refusal_line, resumption_lines,
-  spells, ticket_line,
+  spells, ticket_line, ticket_lines,
 }
 import ./roll { Closing, Machine, Roll, Span }
 
@@ -193,6 +193,8 @@ fn format_cut(ticket: Ticket) -> Text {
 }
 
 fn format_tickets(word: Str, tickets: [Ticket]) -> Text {
+  claim result == ticket_lines(word, tickets)
+
   var lines = ""
   for ticket in tickets { lines += format_ticket(word, ticket) }
   lines

@@ -25,6 +25,7 @@ pub type Roll {
   pub readonly has_ended: Bool = false,
 }
   claim @ledger.ticketed_to <= @traveled
+  claim if @has_ended { @ledger.ticketed_to == @traveled }
 
 // The cuts that the planner wants at a report, given all of the cloth that can be cut by then.
 pub spec fn Roll.plan_at(self, traveled: Position, is_end: Bool) -> [Position] {
@@ -52,7 +53,7 @@ pub fn Roll.restore(
   traveled: Position,
   has_ended: Bool,
 ) -> Roll? {
-  if ledger.ticketed_to > traveled { return none }
+  if ledger.ticketed_to > traveled or (has_ended and ledger.ticketed_to < traveled) { return none }
   Roll { machine, ledger, traveled, has_ended }
 }
 
@@ -69,7 +70,7 @@ pub fn Roll.extend_flaw(edit self, index: Int, to: Position) -> List<Ticket> {
 // Moves the cloth on, and orders the cuts that can't wait for the next report. The others are left
 // open, since more flaws may come into view. It returns the ticket that ends at each cut.
 pub fn Roll.advance(edit self, traveled: Position) -> List<Ticket> {
-  proved require traveled >= @traveled
+  proved require traveled >= @traveled and not @has_ended
   claim @traveled == traveled
   claim every ticket in result { can_cut(@machine, traveled, ticket.to) }
   claim @ledger.tickets == old @ledger.tickets + result
@@ -94,7 +95,7 @@ pub spec fn Closing.tickets(self) -> [Ticket] {
 
 // Orders all the remaining cuts, now that the roll's end has reached the table.
 pub fn Roll.finish(edit self, length: Position) -> Closing {
-  proved require length >= @traveled
+  proved require length >= @traveled and not @has_ended
   claim every ticket in result.cuts { can_cut(@machine, length, ticket.to) }
   claim @ledger.tickets == old @ledger.tickets + result.tickets()
   claim result.cuts.map(ticket => ticket.to) == (old self).plan_at(length, true)

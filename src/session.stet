@@ -13,6 +13,7 @@ pub type Session {
   resumed_at: Position = 0,  // where the cloth stood when the running roll was resumed, if it was
 }
   claim @running is none or @next_grades.is_empty()
+  claim if @running is some(roll) { not roll.has_ended } else { @resumed_at == 0 }
 
 pub fn Session.new() -> Session {
   claim result.running is none and result.next_grades.is_empty()
@@ -64,6 +65,16 @@ pub fn Session.run(edit self, command: Command) -> Answer fails Refusal uses not
       and old @running is some(roll)
       and closing.totals.pieces + closing.totals.waste == length
       and every ticket in closing.cuts { can_cut(roll.machine, length, ticket.to) }
+  }
+
+  // Nor has a cut passed the knife, going by where the cloth stood at a resume.
+  claim if succeeds and old @running is some(roll) {
+    knife = old @resumed_at - roll.machine.gap
+    match result {
+      :cuts(tickets) => every ticket in tickets { ticket.to >= knife }
+      :closed(closing, _) => every ticket in closing.cuts { ticket.to >= knife }
+      else => true
+    }
   }
 
   // A roll runs with the limits, the prices and the machine that the table gave.
@@ -160,6 +171,24 @@ pub fn Session.run(edit self, command: Command) -> Answer fails Refusal uses not
       and is_total_of(closing.totals, before.ledger.tickets + closing.tickets())
   }
 
+  // The roll that's handed back to be kept has every ticket that was sent.
+  claim if succeeds and result is :closed(closing, ended) {
+    old @running is some(before)
+      and command == :end(ended.traveled)
+      and ended.has_ended
+      and ended.ledger.flaws == before.ledger.flaws
+      and ended.ledger.tickets == before.ledger.tickets + closing.tickets()
+  }
+
+  // A ticket is marked once it has had a regrade, and not when it's issued.
+  claim if succeeds and result is :regrades(tickets) {
+    every ticket in tickets { ticket.is_regraded }
+  }
+
+  claim if succeeds and result is :cuts(tickets) {
+    every ticket in tickets { not ticket.is_regraded }
+  }
+
   // Every ticket that's sent is right for the roll's grades, and for all of its flaws so far.
   claim if succeeds and result is :cuts(tickets) | :regrades(tickets) {
     @running is some(roll)
@@ -177,6 +206,7 @@ pub fn Session.run(edit self, command: Command) -> Answer fails Refusal uses not
       and follows(before.ledger, after.ledger)
       and after.machine == before.machine
       and after.traveled >= before.traveled
+      and @resumed_at == old @resumed_at
   }
 
   match command {
@@ -238,10 +268,71 @@ fn is_behind(roll: Roll, resumed_at: Position, traveled: Position) -> Bool {
   traveled < roll.traveled or traveled + roll.machine.lead < resumed_at
 }
 
+// Every ticket has a cut, except the one that ends with the roll.
+spec fn due_resume_refusal(roll: Roll, standing: Standing) -> Refusal? {
+  tickets = roll.ledger.tickets
+  if standing.tickets > tickets.size { return :no_ticket }
+  if standing.distance < roll.traveled { return :moved_back }
+  is_late = any i in standing.tickets..tickets.size {
+    tickets[i].to < standing.distance - roll.machine.gap
+      and not (roll.has_ended and i == tickets.size - 1)
+  }
+
+  if is_late { :too_late } else { none }
+}
+
+// Whether a table that has the first `count` tickets is told all that it lacks, and no more.
+spec fn is_resumption_of(resumption: Resumption, roll: Roll, count: Int) -> Bool {
+  tickets = roll.ledger.tickets
+  0 <= count <= tickets.size
+    and resumption.flaws == roll.ledger.flaws.size
+    and resumption.traveled == roll.traveled
+    and resumption.regrades == tickets[..count].filter(ticket => ticket.is_regraded)
+    and (if roll.has_ended and count < tickets.size {
+      resumption.last is some(last) and resumption.cuts + [last] == tickets[count..]
+    } else {
+      resumption.last is none and resumption.cuts == tickets[count..]
+    })
+    and if resumption.totals is some(totals) {
+      roll.has_ended
+        and is_total_of(totals, tickets)
+        and totals.pieces + totals.waste == roll.traveled
+    } else {
+      not roll.has_ended
+    }
+}
+
 // Goes on with a kept roll, which becomes the running one unless it has ended.
 pub fn Session.resume(edit self, take roll: Roll, standing: Standing) -> Resumption fails Refusal
     uses nothing {
   proved require not @has_roll()
+
+  // It's refused only when it has to be, and then it changes nothing.
+  claim if due_resume_refusal(old roll, standing) is some(due) {
+    fails reason and reason == due
+  } else {
+    succeeds
+  }
+
+  claim if fails { identical(self, old self) }
+  claim if succeeds { is_resumption_of(result, old roll, standing.tickets) }
+
+  // No cut is sent again that has passed the knife.
+  claim if succeeds {
+    every ticket in result.cuts {
+      ticket.to >= max(standing.distance, (old roll).traveled) - (old roll).machine.gap
+    }
+  }
+
+  // The roll goes on just as it was kept, and no grades are left for a next one.
+  claim if succeeds {
+    @next_grades.is_empty()
+      and if (old roll).has_ended {
+        @running is none
+      } else {
+        @running == old roll and @resumed_at == standing.distance
+      }
+  }
 
   tickets = roll.ledger.tickets
   if standing.tickets > tickets.size { fail Refusal.no_ticket }

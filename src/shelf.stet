@@ -35,6 +35,13 @@ fn file_of(name: Str) -> Text { codec.hex(name) + suffix }
 
 // It's on disk when this returns. After a failure the file has either the old roll or the new.
 pub fn Shelf.save(self, name: Str, roll: Roll) fails Refusal {
+  claim if succeeds {
+    last io.Folder.save(_, file, contents, _, is_durable) returned _
+      and file == file_of(name)
+      and contents == encode_roll(roll)
+      and is_durable
+  }
+
   @folder.save(file_of(name), encode_roll(roll)) catch e { fail not_saved(e) }
 }
 
