@@ -1,6 +1,7 @@
 # Notes
 
 ## Open questions about the spec
+- **How does a table know whether a repeated distance arrived?** After `at 1000`, a late flaw and `at 1000` again, LAST is 1000 either way, but the second report may order a cut. A table that leaves it out can end with other cuts, against rule 12. So README.md has it send that report again, and hold back any `extend` while it's unanswered. A count of lines in `resumed` would settle it.
 - **What should a roll that can't be read get?** The ticket has no word for a damaged file or a disk that fails on reading. `unknown_roll` would tell the table to start again, so `resume` and `tickets` get `bye not_saved`, and the log says why. The roll keeps its name until it's forgotten.
 - **Should a named roll go on after `bye too_many_flaws`?** It outlives its connection "however that ends", so it can be resumed. The flaw that was turned away isn't among its FLAWS and closes the connection each time it's sent, but a table that leaves it out gets grades that don't count it.
 

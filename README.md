@@ -3,9 +3,11 @@
 A TCP server that reads flaws from moving wool cloth, and returns cut positions and grades before each spot passes the knife. Looking only at the cloth between the inspection table and the knife, it keeps a flaw, ends a piece early or cuts out a strip, whichever loses least on that cloth, within a limit on bets.
 
     stet build
-    tmp/main --listen 127.0.0.1:9000
+    tmp/main --listen 127.0.0.1:9000 --data data
 
-Each connection is one table. There's no sign-in, so listen only where the mill's machines can reach it.
+Each connection is one table. There's no sign-in, so listen only where the mill's machines can reach it: any connection can take over or forget a named roll.
+
+`--data FOLDER` is where named rolls are kept, and is made if needed. If it's unusable, or another server has it, the exit code is 1. Without the option, only rolls with no name can be run.
 
 ## A roll
 Try this from bash, while the server runs:
@@ -38,13 +40,16 @@ Lines are UTF-8 words, and end in LF or CR LF. Numbers are whole. Lengths are in
 | The table sends | Meaning |
 |-|-|
 | `grade NAME SHORTEST LONGEST POINTS [PRICE]` | A piece of that length, with at most that many penalty points, may have this grade. Give the grades before each roll, best first. Repeat a name to allow it other lengths, with a higher price if a longer one is worth waiting for. Prices are by length, and only their ratios matter. |
-| `roll GAP LEAD STEP` | A roll's start is at the table. The knife is GAP further on, the cutter needs LEAD of notice, and the table will report at least every STEP. LEAD + STEP can't exceed GAP. |
+| `roll GAP LEAD STEP [NAME]` | A roll's start is at the table. The knife is GAP further on, the cutter needs LEAD of notice, and the table will report at least every STEP. LEAD + STEP can't exceed GAP. A roll with a NAME is kept. |
 | `flaw POSITION LENGTH SEVERITY` | A flaw, which adds SEVERITY points to every piece that holds any of it. Send it before the `at` that covers its start. Each `flaw` line counts separately, even where two touch. |
 | `extend NUMBER TO` | That flaw now ends at position TO, and is still one flaw, with the same start and severity. A roll's flaws are numbered from 1, in the order of their `flaw` lines. Send it before the `at` or `end` that passes the flaw's old end. TO may repeat that end. |
 | `at DISTANCE` | That much cloth has passed the table, so the knife is at DISTANCE − GAP. |
 | `end LENGTH` | The roll's end is at the table. All the remaining cuts are ordered. |
+| `resume NAME TICKETS DISTANCE` | Go on with a named roll. The table has its first TICKETS tickets, with their cuts, and the cloth stands at DISTANCE. |
+| `tickets NAME` | List a named roll's tickets as they now stand, with no cuts, and its `total` if it has ended. |
+| `forget NAME` | Remove a named roll for good, and free its name. It's refused while a connection has the roll. |
 
-Each line is answered by any number of the first four below, and then by one of the last three.
+Each line is answered by any number of the first five below, and then by one of the last three.
 
 | The server sends | Meaning |
 |-|-|
@@ -52,17 +57,44 @@ Each line is answered by any number of the first four below, and then by one of 
 | `ticket NUMBER FROM TO GRADE POINTS` | The stretch that ends at that cut, or with the roll. GRADE is `waste` if it meets no grade. |
 | `regrade NUMBER FROM TO GRADE POINTS` | A flaw was reported, or extended into this stretch, after it was ticketed. This replaces that ticket. |
 | `total PIECES WASTE` | The lengths of all the roll's pieces and of its waste, after `end`. |
+| `resumed FLAWS LAST` | The roll has that many flaws, and LAST is its latest `at` or `end`, or 0. |
 | `ok` | The line is done. |
-| `refused REASON` | The line changed nothing: `no_grades`, `too_many_grades`, `no_roll`, `no_flaw`, `roll_running` or `moved_back`. |
-| `bye REASON` | The connection is closing, and its roll is lost: `bad_line`, `too_many_flaws`, `idle`, `full` or `shutting_down`. The last three come unasked. |
+| `refused REASON` | The line changed nothing: `no_grades`, `too_many_grades`, `no_roll`, `no_flaw`, `roll_running`, `moved_back`, `not_saving`, `name_taken`, `too_many_rolls`, `unknown_roll`, `no_ticket` or `too_late`. |
+| `bye REASON` | The connection is closing, and its roll is lost unless it has a name: `bad_line`, `too_many_flaws`, `not_saved`, `idle`, `full` or `shutting_down`. The last three come unasked. |
 
 A `cut` and its `ticket` are sent together. The table should act on a cut only once it has both, so that a lost connection leaves no piece without a ticket. It should also stop the cloth before it has moved LEAD past a report that's still unanswered, since the answer may hold a cut there.
 
 A roll can be 5 km long, with 16 grade lines, 20,000 flaws and a gap of 50 m. A flaw's NUMBER runs from 1 to 20,000. A grade's shortest piece is at least 50 cm, and its name has at most 32 bytes. Points and prices go up to 1,000,000, and a line up to 256 bytes. A report takes about 20 µs with a 5 m gap and three grades, and 1 to 3 ms at those limits.
 
+## Named rolls
+A named roll outlives its connection and the server. A line that changes it is saved whole or not at all, and is answered only once it's on disk. If saving fails, the answer is `bye not_saved`. A roll's name is formed like a grade's, and 10,000 rolls can be kept.
+
+After a break, the table sends `resume` on a new connection. With every ticket as it now stands, the answer gives:
+1. `resumed FLAWS LAST`.
+2. A `regrade` for each of the first TICKETS tickets that has ever had one.
+3. Each later `ticket`, after its `cut` if it has one. Such a cut hasn't passed the knife, but may be closer to it than LEAD.
+4. `total` if the roll has ended, and then `ok`.
+
+The table then repeats its unanswered lines, leaving out the flaws and reports that the roll already has.
+- An `extend` that the roll already has changes nothing. It gets `moved_back` if a later one was saved too.
+- LAST can't show whether an `at` arrived that repeated the distance before it. Send that one again, unless the roll has a later flaw or report, and send no `extend` while it's unanswered.
+- If the unanswered line was the `roll` itself, `unknown_roll` means that the grades and that line have to be sent again.
+
+A `resume` is refused with the first that fits of `not_saving`, `roll_running` if this connection has a roll, `unknown_roll`, `no_ticket` if the roll has fewer than TICKETS, `moved_back` if DISTANCE is below LAST, and `too_late` if a cut to be sent again is below DISTANCE − GAP. Otherwise it drops any grades given for a next roll. Unless the roll has ended, it now belongs to this connection, and any other that had it is left with no roll. An `at` or `end` that's more than LEAD below DISTANCE then gets `moved_back`.
+
+Each roll is one file, which every line replaces, with two syncs of the disk. So LEAD has to cover those too. These times are from a disk that syncs in under 0.1 ms.
+
+| Roll | A report | `resume` or `tickets` |
+|-|-|-|
+| 5 km, a 5 m gap and three grades | 0.3 to 0.4 ms, whether 1 roll is kept or 10,000 | under 1 ms |
+| 5 km, a 50 m gap, 16 grades, 20,000 flaws and 10,000 tickets (230 KB) | 2 ms | 0.4 s |
+| 20,000 flaws and a ticket for every centimeter | 20 ms | 9 s, and 150 MB |
+
+Other tables go on while a roll is loaded.
+
 ## What's proved
 These hold for every sequence of commands, with the knife's place taken from the report that's being answered, even if a later one has already arrived.
-- Every cut is at least LEAD from the knife, and in cloth that the table has seen. No cut is later moved or taken back.
+- Every cut is at least LEAD from the knife when it's first ordered, and in cloth that the table has seen. No cut is later moved or taken back.
 - At each report, every cut that the planner wants is either ordered, or can still be made a whole STEP later. At `end` they're all ordered. That it wants the right ones is only tested.
 - A roll's tickets cover it from start to end with no gap or overlap. `total` gives the length of those with a grade and then of the waste, and the two add up to the roll's length.
 - However often or late a flaw is extended, every ticket has the points of all the reported flaws that touch it, each counted once, and never a grade whose length or flaw limits it breaks. It has the dearest grade that it meets, and is waste only if it meets none.
@@ -70,10 +102,18 @@ These hold for every sequence of commands, with the knife's place taken from the
 - A grade has the price that the table gave, or else the default in NOTES.md. A new name's default is never above the price of an earlier grade.
 - A command is refused only when it's out of turn, names a flaw that the roll doesn't have, goes back or is over a quota, and with the reason that fits. It then changes nothing. A new roll inherits nothing from the last.
 
+These hold for a named roll, given the roll that was loaded for a `resume`.
+- No cut is sent again, or ordered afterward, at a point that has passed the knife, going by the reports and that `resume`.
+- The answer has the roll's count of flaws and its last report, a `regrade` for just those of the table's tickets that are marked as having had one, every later ticket, and the total if it has ended. A ticket that's regraded gets that mark, and keeps it.
+- It's refused as `no_ticket`, `moved_back` or `too_late` just when that fits, and then changes nothing. Otherwise the roll goes on as it was loaded, unless it has ended.
+- While a connection has the roll, a `flaw`, `extend`, `at` or `end` isn't accepted until a durable save has returned for the roll as that line left it.
+- The bytes that are saved read back as a roll with the same machine, grades, flaws, distance, cuts, marks and ending.
+
 These hold for every line that a connection reads.
-- It's run once, as the command whose words and numbers it has. If it spells no command, it gets `bye bad_line`, and no line makes the parser panic.
+- It's run once, as the command whose words and numbers it has, unless it gets `bye not_saved` first. If it spells no command, it gets `bye bad_line`, and no line makes the parser panic.
 - The lines that are sent for it have just the cuts, tickets and totals of that command's answer, in order.
-- Its reply is sent and flushed before the next line is read, and no line is skipped. No line is read after `bye bad_line` or `bye too_many_flaws`.
+- Its reply is sent and flushed before the next line is read, and no line is skipped. No line is read after `bye bad_line`, `bye too_many_flaws` or `bye not_saved`.
+- Without `--data`, the four lines for named rolls get `not_saving`.
 
 The proofs stop at the listener's `read_line`, `send` and `flush`, so they say nothing of how long a reply takes to work out or to arrive. LEAD has to cover that. Apart from the parser's, they don't rule out a panic.
 
@@ -85,10 +125,13 @@ The proofs stop at the listener's `read_line`, `send` and `flush`, so they say n
 - That a flaw which is extended on time gets the same cuts as one that's sent whole, and no regrade, on 300 rolls.
 - That a connection keeps its roll from one line to the next, and that the first of two grades with the same price wins. An audit checks 500 random rolls from their lines alone, with their prices, refusals and regrades.
 - That tables don't disturb each other, though the compiler does check that running a command reaches nothing outside its session.
-- Going on after a lost connection, the limits on a line's size and on positions, points and flaw numbers, timeouts, a full server and shutdown.
-- On real sockets: that a cut doesn't wait for a backlog of lines, the largest roll, the largest extension and the largest numbers.
+- That a table which resumes ends with the same cuts, tickets and total as one with no break. That's on 200 rolls with late flaws, lost lines and answers, kills and power cuts, and on one with a simulated fault at each step of its saves.
+- That a ticket which was sent, or listed, outlasts those faults, and that a forgotten roll stays gone.
+- Which connection has a named roll, also when two act at once. Also saving a new roll, the other refusals for named rolls, what `tickets` lists, odd names, damaged files and the folder's lock.
+- Going on with an unnamed roll after a lost connection, the limits on a line's size and on positions, points and flaw numbers, timeouts, a full server and shutdown.
+- On real sockets: that a cut doesn't wait for a backlog of lines, the largest roll, the largest extension and the largest numbers. On a real disk: the largest named rolls, and that a report takes less than three times as long among 10,000 rolls as alone.
 
 The planner's indexes and sums, and the sum of a ticket's points, are checked as the program runs. A failure would close only that table's connection.
 
 ## The code
-In src/, talk.stet serves a connection, protocol.stet reads and writes its lines, and session.stet runs its commands. planner.stet proposes cuts, roll.stet orders them when they're due, and ledger.stet issues the tickets, with grades.stet and cloth.stet. lines.stet says what each line means, for the claims alone.
+In src/, talk.stet serves a connection, protocol.stet reads and writes its lines, and session.stet runs its commands. desk.stet passes each line to the session, and adds what named rolls need: shelf.stet keeps their files, record.stet says what a file holds, and register.stet which connection has each. planner.stet proposes cuts, roll.stet orders them when they're due, and ledger.stet issues the tickets, with grades.stet and cloth.stet. lines.stet says what each line means, for the claims alone.
