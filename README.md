@@ -127,7 +127,7 @@ The proofs stop at the listener's `read_line`, `send` and `flush`, so they say n
 - That tables don't disturb each other, though the compiler does check that running a command reaches nothing outside its session.
 - That a table which resumes ends with the same cuts, tickets and total as one with no break. That's on 200 rolls with late flaws, lost lines and answers, kills and power cuts, and on one with a simulated fault at each step of its saves.
 - That a ticket which was sent, or listed, outlasts those faults, and that a forgotten roll stays gone.
-- Which connection has a named roll, also when two act at once. Also saving a new roll, the other refusals for named rolls, what `tickets` lists, odd names, damaged files and the folder's lock.
+- Which connection has a named roll, also when two act at once. Also saving a new roll, loading the right one, the other refusals for named rolls, what `tickets` lists, odd names, damaged files and the folder's lock.
 - Going on with an unnamed roll after a lost connection, the limits on a line's size and on positions, points and flaw numbers, timeouts, a full server and shutdown.
 - On real sockets: that a cut doesn't wait for a backlog of lines, the largest roll, the largest extension and the largest numbers. On a real disk: the largest named rolls, and that a report takes less than three times as long among 10,000 rolls as alone.
 

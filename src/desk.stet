@@ -27,6 +27,11 @@ pub fn Desk.run(edit self, request: Request) -> Answer fails Refusal {
       or any Session.run failed reason { reason == refusal }
   }
 
+  // No command for a named roll gets around the save, unless the roll has been taken away.
+  claim if request is :command(_) and succeeds and old @hold is not none {
+    Shelf.save returned _ or Hold.is_current returned false
+  }
+
   claim if @shelf is none and request is not :command(_) {
     fails refusal and refusal is :not_saving
   }
