@@ -1,9 +1,8 @@
 # Notes
 
 ## Open questions about the spec
-- **How does a table know whether a repeated distance arrived?** After `at 1000`, a late flaw and `at 1000` again, LAST is 1000 either way, but the second report may order a cut. A table that leaves it out can end with other cuts, against rule 12. So README.md has it send that report again, and hold back any `extend` while it's unanswered. A count of lines in `resumed` would settle it.
-- **What should a roll that can't be read get?** The ticket has no word for a damaged file or a disk that fails on reading. `unknown_roll` would tell the table to start again, so `resume` and `tickets` get `bye not_saved`, and the log says why. The roll keeps its name until it's forgotten.
-- **Should a named roll go on after `bye too_many_flaws`?** It outlives its connection "however that ends", so it can be resumed. The flaw that was turned away isn't among its FLAWS and closes the connection each time it's sent, but a table that leaves it out gets grades that don't count it.
+- **May a table send a `rescore` while a repeated distance is unanswered?** The ticket has that report sent again after a break. If a later `rescore` was saved too, the report would then be planned with the new severity, and could order other cuts, against rule 12. So README.md has the table hold back a `rescore` meanwhile, as it does an `extend`. The server can't check that.
+- **What does a `rescore` do to tickets that are already out?** The ticket only speaks of later cuts. By rules 3, 4 and 11 they're corrected, up or down, each with a `regrade`. So a stretch that was ticketed as waste can become a piece.
 
 ## Rules that must always hold
 1. A cut is never ordered at a point that has already passed the knife.
@@ -16,12 +15,14 @@
 8. A cut never waits for the answers to later lines.
 9. If a table keeps its step and reports its flaws on time, waste never follows waste where a piece could have started instead.
 10. A flaw that's extended on time counts once in each piece that holds any of it, however many lines it took.
-11. Every ticket has the points of all the flaws that touch it, and no grade whose limits it breaks, however late a flaw is extended.
+11. Every ticket has the points of all the flaws that touch it, each at its latest severity, and no grade whose limits it breaks, however late a flaw is extended or rescored.
 12. A table that stops the cloth as README.md says, and resumes, ends with the same cuts, tickets and total as one that never lost its connection, wherever and however often the breaks fall.
 13. A ticket that was sent for a named roll is never lost or moved until the roll is forgotten, even if the server is killed.
 14. No cut is ordered, or sent again, at a point that has passed the knife, going by the table's reports and its latest `resume`.
 15. A line that changes a named roll is saved whole or not at all, and is answered only once it's on disk.
 16. Nothing is written outside the data folder, whatever a roll's name.
+17. A flaw that's rescored before any report has covered its start gives the same cuts, tickets and total as one that was sent with that severity.
+18. A `rescore` changes no other flaw, and no other line changes a flaw's severity.
 
 ## Other rules
 - The table stops the cloth when an answer is late, as README.md says. The server only knows the distance in the line that it's answering, so the lead has to cover the network's delay too.
@@ -32,6 +33,9 @@
 - A roll's name is compared byte for byte, and like a grade's it can't be `waste`.
 - A named roll counts toward the 10,000 until it's forgotten, whether or not it has ended.
 - A line that got `bye not_saved` may still have been saved, as an unanswered one may. The answer to `resume` shows which.
+- LAST can't show whether a repeated distance arrived, so a resuming table sends that report again, as README.md says. It sends no `extend` or `rescore` while that report is unanswered.
+- A roll that can't be read gets `bye not_saved` for `resume` and `tickets`, and the log says why. It keeps its name until it's forgotten.
+- A named roll can be resumed after `bye too_many_flaws`. The flaw that was turned away isn't among its FLAWS, and no ticket counts it.
 - A ticket has had a `regrade` once its line is saved, even if the answer never arrived or the points didn't change.
 - A connection isn't told when a `resume` takes its roll. Its next line finds it with no roll and no grades.
 - Only the latest `resume` says where the cloth stands, so its DISTANCE may be below an earlier one's.
@@ -48,7 +52,9 @@
 - The first grade's default price is 100, later defaults are three quarters of the cheapest line before, rounded up, and a repeated name defaults to its first price.
 - A strip of waste can be as short as 1 cm.
 - Flaws may come in any order, and may overlap. One that's sent twice counts twice, and one beyond the roll's end counts for nothing.
-- A late flaw gets a `regrade` for each ticket that it touches, even if only the points change, and a late `extend` for each that it newly touches. A flaw can't be reported or extended after `end`.
+- A late flaw gets a `regrade` for each ticket that it touches, even if only the points change, and a late `extend` for each that it newly touches. A flaw can't be reported, extended or rescored after `end`.
+- A `rescore` gets a `regrade` for each ticket that its flaw touches, even if only the points change. One that repeats the flaw's severity changes nothing, and gets none.
+- For rules 7 and 9, a flaw whose severity changes after a report has covered its start is a late one. The cuts that were ordered or passed up by then stay so.
 - An `extend` is refused with the first of `no_roll`, `no_flaw` and `moved_back` that fits. It doesn't count toward a roll's 20,000 flaws.
 - A distance may repeat but not go back.
 - A blank line, an unknown command or a number out of range is a bad line. It closes the connection, since it may have been a flaw.
