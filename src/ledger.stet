@@ -1,5 +1,5 @@
 // A roll's flaws and tickets. Whoever chooses the cuts, the lengths and the grades come from here.
-import ./cloth { Flaw, Position, penalty }
+import ./cloth { Flaw, Points, Position, penalty }
 import ./grades { Grade, best_grade, is_best, is_deserved }
 
 // A stretch between two cuts. It's waste if it has no grade.
@@ -40,13 +40,24 @@ pub spec fn follows(before: Ledger, after: Ledger) -> Bool {
 }
 
 spec fn grew_from(before: Flaw, after: Flaw) -> Bool {
-  after.from == before.from and after.severity == before.severity and after.to >= before.to
+  after.from == before.from and after.to >= before.to
 }
 
 // Whether the flaws are the same, except that the one at `index` now ends at `to`.
 pub spec fn is_extended(before: [Flaw], after: [Flaw], index: Int, to: Int) -> Bool {
   after.size == before.size and every i, flaw in before {
-    if i == index { grew_from(flaw, after[i]) and after[i].to == to } else { after[i] == flaw }
+    if i == index {
+      grew_from(flaw, after[i]) and after[i].to == to and after[i].severity == flaw.severity
+    } else {
+      after[i] == flaw
+    }
+  }
+}
+
+// Whether the flaws are the same, except that the one at `index` now has that severity.
+pub spec fn is_rescored(before: [Flaw], after: [Flaw], index: Int, severity: Points) -> Bool {
+  after.size == before.size and every i, flaw in before {
+    after[i] == if i == index { Flaw { ..flaw, severity } } else { flaw }
   }
 }
 
@@ -86,6 +97,11 @@ pub spec fn newly_touched_by(flaw: Flaw, to: Int, tickets: [Ticket]) -> [Ticket]
     ticket => max(flaw.from, ticket.from) < min(to, ticket.to)
       and not max(flaw.from, ticket.from) < min(flaw.to, ticket.to)
   )
+}
+
+// The tickets whose points change when the flaw gets that severity.
+pub spec fn rescored_by(flaw: Flaw, severity: Int, tickets: [Ticket]) -> [Ticket] {
+  if severity == flaw.severity { [] } else { touched_by(flaw, tickets) }
 }
 
 pub fn Ledger.new(take grades: List<Grade>, take flaws: List<Flaw> = []) -> Ledger {
@@ -149,6 +165,29 @@ pub fn Ledger.extend_flaw(edit self, index: Int, to: Position) -> List<Ticket> {
   }
 
   @tickets.filter(ticket => flaw.to <= ticket.from < to)
+}
+
+// Gives a flaw a new severity. If that changes the points of any tickets, this corrects those and
+// returns them.
+pub fn Ledger.rescore_flaw(edit self, index: Int, severity: Points) -> List<Ticket> {
+  proved require 0 <= index < @flaws.size
+  claim is_rescored(old @flaws, @flaws, index, severity)
+
+  // Every ticket that changes is returned.
+  claim @tickets.size == (old @tickets).size
+  claim every i, ticket in @tickets { ticket == (old @tickets)[i] or result.has(ticket) }
+
+  claim every ticket in result { @tickets.has(ticket) and ticket.is_regraded }
+  claim result == rescored_by((old @flaws)[index], severity, @tickets)
+
+  flaw = @flaws[index]
+  if severity == flaw.severity { return [] }
+  @flaws[index] = Flaw { ..flaw, severity }
+  for edit ticket in @tickets {
+    if flaw.touches(ticket.from, ticket.to) { ticket.add_points(severity - flaw.severity, @grades) }
+  }
+
+  @tickets.filter(ticket => flaw.touches(ticket.from, ticket.to))
 }
 
 fn Ticket.add_points(edit self, points: Int, grades: [Grade]) {

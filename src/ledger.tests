@@ -54,3 +54,25 @@ test "a ticket remembers a regrade, even one that changed nothing" {
   _ = ledger.add_flaw(Flaw { from: 1200, to: 1201, severity: 0 })
   expect ledger.tickets.map(ticket => ticket.is_regraded) == [false, true, false, true]
 }
+
+test "a flaw that's rescored late corrects its tickets, down or up, and counts anew in the next" {
+  var ledger = Ledger([first, second])
+  _ = ledger.add_flaw(Flaw { from: 400, to: 1201, severity: 1 })
+  _ = ledger.add_flaw(Flaw { from: 500, to: 510, severity: 5 })
+  for to in [400, 800, 1200] { _ = ledger.issue(to) }
+
+  expect ledger.rescore_flaw(0, 6).map(describe) == ["2: 400-800 waste 11", "3: 800-1200 B 6"]
+  expect ledger.totals() == Totals { pieces: 800, waste: 400 }
+  expect ledger.rescore_flaw(0, 2).map(describe) == ["2: 400-800 B 7", "3: 800-1200 A 2"]
+  expect describe(ledger.issue(1600)) == "4: 1200-1600 A 2"
+  expect ledger.totals() == Totals { pieces: 1600, waste: 0 }
+  expect ledger.tickets.map(ticket => ticket.is_regraded) == [false, true, true, false]
+}
+
+test "a flaw that's given the severity it has changes nothing" {
+  var ledger = Ledger([first, second], [Flaw { from: 10, to: 20, severity: 3 }])
+  _ = ledger.issue(400)
+  before = ledger
+  expect ledger.rescore_flaw(0, 3) == []
+  expect ledger == before
+}

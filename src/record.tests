@@ -15,12 +15,14 @@ test "a roll reads back as it was saved, after every kind of line" {
     for _ in 0..rng.below(60) {
       expect decode_roll(encode_roll(roll)) == roll
       from = rng.below(roll.traveled + 50)
-      match rng.below(6) {
+      match rng.below(7) {
         0 => _ = roll.add_flaw(Flaw { from, to: from + 1 + rng.below(40), severity: rng.below(8) })
         1 if roll.ledger.flaws.size > 0 => {
           index = rng.below(roll.ledger.flaws.size)
           _ = roll.extend_flaw(index, roll.ledger.flaws[index].to + rng.below(60))
         }
+        2 if roll.ledger.flaws.size > 0 =>
+          _ = roll.rescore_flaw(rng.below(roll.ledger.flaws.size), rng.below(16))
         else => _ = roll.advance(roll.traveled + rng.below(50))
       }
     }

@@ -1,5 +1,5 @@
 // A roll on its way from the table to the knife. This decides when a planned cut is ordered.
-import ./cloth { Flaw, Position }
+import ./cloth { Flaw, Points, Position }
 import ./grades { Grade }
 import ./ledger { Ledger, Ticket, Totals, is_total_of }
 import ./planner { View, plan_cuts }
@@ -65,6 +65,13 @@ pub fn Roll.extend_flaw(edit self, index: Int, to: Position) -> List<Ticket> {
   proved require 0 <= index < @ledger.flaws.size and to >= @ledger.flaws[index].to
 
   @ledger.extend_flaw(index, to)
+}
+
+// Returns the tickets that the flaw's new severity came too late for, corrected.
+pub fn Roll.rescore_flaw(edit self, index: Int, severity: Points) -> List<Ticket> {
+  proved require 0 <= index < @ledger.flaws.size
+
+  @ledger.rescore_flaw(index, severity)
 }
 
 // Moves the cloth on, and orders the cuts that can't wait for the next report. The others are left
