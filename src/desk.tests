@@ -181,6 +181,29 @@ test "after a crash, tickets come as they now stand, and can still be corrected"
   })
 }
 
+test "a rescore is kept, however the connection ends" {
+  how = each(Break.all)
+  opening = "grade A 300 600 8\ngrade B 300 600 20\nroll 500 50 200 R1\nat 200\n"
+  with_server(() => {
+    expect send("a", "{opening}flaw 350 10 99\nat 400\nrescore 1 4\n") == "ok\n".repeat(7)
+    interrupt(how)
+    expect send("a", "resume R1 0 400\n") == "resumed 1 400\nok\n"
+    expect send("a", "at 600\nat 800\nat 1000\n") == "ok\nok\ncut 600\nticket 1 0 600 A 4\nok\n"
+    expect send("a", "end 1200\n") == "ticket 2 600 1200 A 0\ntotal 1200 0\nok\n"
+    expect send("a", "rescore 1 0\n") == "refused no_roll\n"
+  })
+}
+
+test "a table that missed a rescore's regrade hears it when it resumes" {
+  with_server(() => {
+    open_roll("a")
+    _ = send("a", "rescore 1 99\n")
+    interrupt(:crash)
+    expect send("a", "resume R1 2 1000\n") == "resumed 2 1000\nregrade 1 0 300 waste 99\nok\n"
+    expect send("a", "rescore 1 99\nrescore 1 9\n") == "ok\nregrade 1 0 300 B 9\nok\n"
+  })
+}
+
 test "a resume that doesn't fit the roll is refused, and so is a report far behind it" {
   with_server(() => {
     open_roll("a")

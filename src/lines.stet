@@ -55,6 +55,10 @@ pub spec fn spells(line: [u8], command: Command) -> Bool {
       and words[0] == "extend"
       and is_number(words[1], number)
       and is_number(words[2], to)
+    :rescore(number, severity) => words.size == 3
+      and words[0] == "rescore"
+      and is_number(words[1], number)
+      and is_number(words[2], severity)
     :at(traveled) => words.size == 2 and words[0] == "at" and is_number(words[1], traveled)
     :end(length) => words.size == 2 and words[0] == "end" and is_number(words[1], length)
   }

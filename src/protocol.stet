@@ -28,6 +28,7 @@ pub type Command =
   | roll(Machine)
   | flaw(Flaw)
   | extend(FlawNumber, Position)
+  | rescore(FlawNumber, Points)
   | at(Position)
   | end(Position)
 
@@ -123,6 +124,8 @@ pub fn parse_command(line: [u8]) -> Command? {
     ["flaw", from, length, severity] => :flaw(try parse_flaw(from, length, severity))
     ["extend", flaw, to] =>
       :extend(try FlawNumber.of(try number(flaw)), try Position.of(try number(to)))
+    ["rescore", flaw, severity] =>
+      :rescore(try FlawNumber.of(try number(flaw)), try Points.of(try number(severity)))
     ["at", traveled] => :at(try Position.of(try number(traveled)))
     ["end", length] => :end(try Position.of(try number(length)))
     else => none

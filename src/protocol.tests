@@ -30,6 +30,8 @@ test "the other commands are read up to their limits" {
     == :flaw(Flaw { from: 499_990, to: 500_000, severity: 0 })
   expect parse_command("extend 1 0") == :extend(1, 0)
   expect parse_command("extend 20000 500000") == :extend(20_000, 500_000)
+  expect parse_command("rescore 1 0") == :rescore(1, 0)
+  expect parse_command("rescore 20000 1000000") == :rescore(20_000, 1_000_000)
   expect parse_command("at 0") == :at(0)
   expect parse_command("end 500000") == :end(500_000)
 }

@@ -1,8 +1,9 @@
 // What one table has said so far, and what each of its commands does.
-import ./cloth { Flaw, FlawNumber, Position, max_flaws }
+import ./cloth { Flaw, FlawNumber, Points, Position, max_flaws }
 import ./grades { Grade, default_price, is_default_price, max_grades }
 import ./ledger {
-  Ticket, covers, follows, is_extended, is_right, is_total_of, newly_touched_by, touched_by,
+  Ticket, covers, follows, is_extended, is_rescored, is_right, is_total_of, newly_touched_by,
+  rescored_by, touched_by,
 }
 import ./protocol { Answer, Command, GradeLine, Refusal, Resumption, Standing }
 import ./roll { Machine, Roll, can_cut }
@@ -30,10 +31,11 @@ spec fn Session.due_refusal(self, command: Command) -> Refusal? {
   match (@running, command) {
     (none, :grade(_)) if @next_grades.size >= 16 => :too_many_grades
     (none, :roll(_)) if @next_grades.is_empty() => :no_grades
-    (none, :flaw(_) | :extend(_, _) | :at(_) | :end(_)) => :no_roll
+    (none, :flaw(_) | :extend(_, _) | :rescore(_, _) | :at(_) | :end(_)) => :no_roll
     (some(_), :grade(_) | :roll(_)) => :roll_running
     (some(roll), :flaw(_)) if roll.ledger.flaws.size >= 20_000 => :too_many_flaws
-    (some(roll), :extend(number, _)) if number > roll.ledger.flaws.size => :no_flaw
+    (some(roll), :extend(number, _) | :rescore(number, _)) if number > roll.ledger.flaws.size =>
+      :no_flaw
     (some(roll), :extend(number, to)) if to < roll.ledger.flaws[number - 1].to => :moved_back
     (some(roll), :at(traveled) | :end(traveled)) if traveled < roll.traveled => :moved_back
     (some(roll), :at(traveled) | :end(traveled)) if @resumed_at - traveled > roll.machine.lead =>
@@ -144,6 +146,22 @@ pub fn Session.run(edit self, command: Command) -> Answer fails Refusal uses not
       }
   }
 
+  // A rescore changes the severity of that one flaw, and nothing else about it. The table hears of
+  // every ticket that changes: each one that the flaw touches, unless the severity is the same.
+  claim if succeeds and command is :rescore(number, severity) {
+    old @running is some(before)
+      and result is :regrades(tickets)
+      and @running is some(after)
+      and number <= before.ledger.flaws.size
+      and is_rescored(before.ledger.flaws, after.ledger.flaws, number - 1, severity)
+      and after.ledger.tickets.size == before.ledger.tickets.size
+      and after.traveled == before.traveled
+      and tickets == rescored_by(before.ledger.flaws[number - 1], severity, after.ledger.tickets)
+      and every i, ticket in after.ledger.tickets {
+        ticket == before.ledger.tickets[i] or tickets.has(ticket)
+      }
+  }
+
   // A report that doesn't go back is accepted, and the table hears of every ticket that it issues.
   // Those are for the planned cuts that can't wait another step.
   claim if command is :at(traveled)
@@ -214,6 +232,7 @@ pub fn Session.run(edit self, command: Command) -> Answer fails Refusal uses not
     :roll(machine) => @start_roll(machine)
     :flaw(flaw) => @add_flaw(flaw)
     :extend(number, to) => @extend_flaw(number, to)
+    :rescore(number, severity) => @rescore_flaw(number, severity)
     :at(traveled) => @advance(traveled)
     :end(length) => @finish(length)
   }
@@ -246,6 +265,12 @@ fn Session.extend_flaw(edit self, number: FlawNumber, to: Position) -> Answer {
   flaw = roll.ledger.flaws.get(number - 1) else fail Refusal.no_flaw
   if to < flaw.to { fail Refusal.moved_back }
   :regrades(roll.extend_flaw(number - 1, to))
+}
+
+fn Session.rescore_flaw(edit self, number: FlawNumber, severity: Points) -> Answer {
+  edit roll = @running else fail Refusal.no_roll
+  if number > roll.ledger.flaws.size { fail Refusal.no_flaw }
+  :regrades(roll.rescore_flaw(number - 1, severity))
 }
 
 fn Session.advance(edit self, traveled: Position) -> Answer {

@@ -221,6 +221,18 @@ test "a flaw that's extended on time gets the answers that it would if it were s
   expect extended > 10_000
 }
 
+test "a roll that has all the flaws it may have can still have one rescored" {
+  var table = Table {
+    setup: ["grade A 300 600 8", "grade B 300 600 20", "roll 500 50 200", "at 200"],
+    flaws: List.filled(20_000, (350, 360, 0)),
+  }
+
+  table.connect()
+  for line in ["at 400", "rescore 20000 7", "at 600", "at 800"] { expect table.say(line) == [] }
+  expect table.say("at 1000") == ["cut 600", "ticket 1 0 600 A 7"]
+  expect table.say("end 1200") == ["ticket 2 600 1200 A 0", "total 1200 0"]
+}
+
 // Runs a roll past a table that reports every 2 m, and returns its `ticket` and `total` lines. A
 // flaw is its position, length and severity.
 fn tickets_for(grades: [Text], flaws: [(Int, Int, Int)], length: Int) -> List<Text> {
