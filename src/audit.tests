@@ -46,8 +46,8 @@ fn Audit.due_refusal(self, command: Str) -> Text? {
     ["grade" | "roll", ..] if is_running => "roll_running"
     ["grade", ..] if @limits.size == 16 => "too_many_grades"
     ["roll", ..] if @limits.is_empty() => "no_grades"
-    ["flaw" | "extend" | "at" | "end", ..] if not is_running => "no_roll"
-    ["extend", number, _] if int(number) > @flaws.size => "no_flaw"
+    ["flaw" | "extend" | "rescore" | "at" | "end", ..] if not is_running => "no_roll"
+    ["extend" | "rescore", number, _] if int(number) > @flaws.size => "no_flaw"
     ["extend", number, to] if int(to) < @flaws[int(number) - 1].0 + @flaws[int(number) - 1].1 =>
       "moved_back"
     ["at" | "end", traveled] if int(traveled) < @traveled => "moved_back"
@@ -85,6 +85,7 @@ fn Audit.hear_table(edit self, line: Str) {
       (from, _, severity) = @flaws[int(number) - 1]
       @flaws[int(number) - 1] = (from, int(to) - from, severity)
     }
+    ["rescore", number, severity] => @flaws[int(number) - 1].2 = int(severity)
     ["at" | "end", traveled] => @traveled = int(traveled)
     else => panic("not a command: {line}")
   }
@@ -127,7 +128,7 @@ fn regraded_numbers(answer: Str) -> List<Int> {
   answer.lines().filter_map(line => int(try (try line.strip_prefix("regrade ")).words().first()))
 }
 
-// The tickets that a command puts a flaw in, which didn't hold any of it before.
+// The tickets that a command puts a flaw in for the first time, or changes a flaw's severity in.
 fn Audit.touched_numbers(self, command: Str) -> List<Int> {
   match command.words().list() {
     ["flaw", from, length, _] => @numbers_holding(int(from), int(length))
@@ -135,6 +136,10 @@ fn Audit.touched_numbers(self, command: Str) -> List<Int> {
       (from, length, _) = @flaws[int(number) - 1]
       before = @numbers_holding(from, length)
       @numbers_holding(from, int(to) - from).filter(each => not before.has(each))
+    }
+    ["rescore", number, severity] => {
+      (from, length, before) = @flaws[int(number) - 1]
+      if int(severity) == before { [] } else { @numbers_holding(from, length) }
     }
     else => []
   }

@@ -3,12 +3,12 @@ import ./audit { Audit, int }
 
 const out_of_turn: List<Text> = ["grade G0 50 60 1", "roll 90 9 9"]
 
-// The lines of a careless table. It jumps ahead, backs up, speaks out of turn, and reports and
-// extends flaws early, late and out of order.
+// The lines of a careless table. It jumps ahead, backs up, speaks out of turn, and reports,
+// extends and rescores flaws early, late and out of order.
 fn careless_roll(edit rng: random.Rng) -> List<Text> {
   var lines = List<Text>()
   if rng.below(10) == 0 {
-    lines.extend(["at 5", "flaw 1 1 1", "extend 1 5", "end 5", "roll 90 9 9"])
+    lines.extend(["at 5", "flaw 1 1 1", "extend 1 5", "rescore 1 5", "end 5", "roll 90 9 9"])
   }
 
   for _ in 0..=rng.below(if rng.below(20) == 0 { 24 } else { 4 }) {
@@ -24,7 +24,7 @@ fn careless_roll(edit rng: random.Rng) -> List<Text> {
 
   var traveled = 0
   for _ in 0..rng.below(120) {
-    match rng.below(23) {
+    match rng.below(26) {
       0 => lines.push("flaw {rng.below(traveled + 200)} {1 + rng.below(200)} {rng.below(12)}")
       1..=4 => lines.push("flaw {traveled + rng.below(step)} {1 + rng.below(9)} {rng.below(12)}")
       5 => lines.push("at {rng.below(traveled + 1)}")
@@ -33,6 +33,10 @@ fn careless_roll(edit rng: random.Rng) -> List<Text> {
         lines.push(
           "extend {number} {if rng.below(2) == 0 { traveled } else { rng.below(traveled + 50) }}"
         )
+      }
+      23..=25 => {
+        number = 1 + rng.below(lines.count(line => line.starts_with("flaw ")) + 1)
+        lines.push("rescore {number} {rng.below(12)}")
       }
       7 if rng.below(5) == 0 => lines.push(out_of_turn[rng.below(2)])
       kind => {
@@ -182,16 +186,19 @@ test "a table's cuts only differ once it has reconnected straight after waste" {
   expect differed > 0
 }
 
+fn drawn_setup(edit rng: random.Rng, step: Int) -> List<Text> {
+  [
+    "grade A {80 + rng.below(40)} 160 {rng.below(8)}",
+    "grade B 50 {50 + rng.below(150)} {rng.below(16)}",
+    "roll {10 + step + rng.below(2) * rng.below(150)} 10 {step}",
+  ]
+}
+
 test "a flaw that's extended on time gets the answers that it would if it were sent whole" {
   var rng = random.new(10), extended = 0
   for _ in 0..300 {
     step = 1 + rng.below(40)
-    setup: List<Text> = [
-      "grade A {80 + rng.below(40)} 160 {rng.below(8)}",
-      "grade B 50 {50 + rng.below(150)} {rng.below(16)}",
-      "roll {10 + step + rng.below(2) * rng.below(150)} 10 {step}",
-    ]
-
+    setup = drawn_setup(edit rng, step)
     var whole = Table { setup }, in_parts = Table { setup }, seen = 0
     whole.connect()
     in_parts.connect()
@@ -219,6 +226,41 @@ test "a flaw that's extended on time gets the answers that it would if it were s
   }
 
   expect extended > 10_000
+}
+
+test "a flaw that's rescored on time gets the answers that it would if it were sent that way" {
+  var rng = random.new(12), rescored = 0
+  for _ in 0..300 {
+    step = 1 + rng.below(40)
+    setup = drawn_setup(edit rng, step)
+    var right = Table { setup }, corrected = Table { setup }, seen = 0
+    right.connect()
+    corrected.connect()
+    for report in 1..=60 {
+      // A flaw may be sent several reports before the one that covers its start.
+      if rng.below(4) == 0 {
+        from = seen + rng.below(4 * step)
+        (to, severity) = (from + 1 + rng.below(60), rng.below(14))
+        right.flaws.push((from, to, severity))
+        right.send_flaw(from, to, severity)
+        corrected.send_flaw(from, to, rng.below(30))
+      }
+
+      next = seen + rng.below(step + 1)
+      for i, (from, _, severity) in right.flaws {
+        if from < seen { continue }
+        given = if from < next { severity } else { rng.below(30) }
+        expect corrected.say("rescore {i + 1} {given}") == []
+        rescored += 1
+      }
+
+      line = if report == 60 { "end {next}" } else { "at {next}" }
+      expect corrected.say(line) == right.say(line)
+      seen = next
+    }
+  }
+
+  expect rescored > 10_000
 }
 
 test "a roll that has all the flaws it may have can still have one rescored" {
