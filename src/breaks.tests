@@ -35,6 +35,7 @@ type Table {
   connection: Text = "",
   connections: Int = 0,
   is_connected: Bool = false,
+  repeats_saved_changes: Bool = false,  // even those that came before a saved flaw or report
   outcome: Outcome = Outcome {},
 }
 
@@ -48,9 +49,12 @@ fn distance_in(line: Str) -> Int? {
   int(distance)
 }
 
+fn changes_flaw(line: Str) -> Bool { line.starts_with("extend ") or line.starts_with("rescore ") }
+
+// A roll starts at 0, so even its first `at 0` is a repeat.
 fn Table.repeats_distance(self, index: Int) -> Bool {
   distance = distance_in(@lines[index]) else return false
-  @lines[..index].any(line => distance_in(line) == distance)
+  distance == 0 or @lines[..index].any(line => distance_in(line) == distance)
 }
 
 // Up to `size` lines that can be sent without waiting for an answer.
@@ -59,7 +63,7 @@ fn Table.next_lines(self, size: Int) -> List<Text> {
   for index in @done..min(@done + size, @lines.size) {
     line = @lines[index]
     if distance_in(line) is some(distance) and distance > @stops_at() { break }
-    if is_repeating and line.starts_with("extend ") { break }
+    if is_repeating and changes_flaw(line) { break }
     if @repeats_distance(index) { is_repeating = true }
     lines.push(line)
   }
@@ -141,7 +145,12 @@ fn Table.take_turn(edit self, size: Int, arrives: fn(List<Text>) -> List<Text>) 
   }
 
   ["resumed", flaws, last] = heard[0].words().list() else panic("not resumed: {heard}")
+  answered = @done
   @skip_saved(int(flaws), int(last))
+  if @repeats_saved_changes {
+    again = @lines[answered..@done].filter(line => changes_flaw(line))
+    @lines = @lines[..@done] + again + @lines[@done..]
+  }
 }
 
 fn Table.finish(edit self) {
@@ -160,11 +169,11 @@ fn unbroken(lines: [Text]) -> Outcome {
   table.outcome
 }
 
-// Flaws come on time and late, and so do their extensions. Some reports repeat a distance.
+// Flaws come on time and late, and so do extensions and rescores. Some reports repeat a distance.
 fn drawn_lines(edit rng: random.Rng) -> List<Text> {
   var lines = List<Text>(), ends = List<Int>(), traveled = 0
-  for _ in 0..40 {
-    match rng.below(8) {
+  for _ in 0..50 {
+    match rng.below(10) {
       0 | 1 => {
         from = max(traveled + 40 - rng.below(3) * rng.below(120), 0)
         length = 1 + rng.below(30)
@@ -176,6 +185,8 @@ fn drawn_lines(edit rng: random.Rng) -> List<Text> {
         ends[index] += rng.below(50)
         lines.push("extend {index + 1} {ends[index]}")
       }
+      3 | 4 if ends.size > 0 =>
+        lines.push("rescore {max(ends.size - rng.below(3), 1)} {rng.below(3) * rng.below(14)}")
       else => {
         traveled += min(rng.below(4) * rng.below(40), 40)
         lines.push("at {traveled}")
@@ -193,6 +204,7 @@ test "a table that resumes ends as one that never lost its connection" {
     for number in 0..20 {
       lines = drawn_lines(edit rng)
       var table = Table.start("R{number}", lines)
+      table.repeats_saved_changes = number % 2 == 1
       while table.outcome.total is none {
         size = 1 + rng.below(4)
         is_lost = rng.below(3) == 0
@@ -228,7 +240,21 @@ test "a table that resumes ends as one that never lost its connection" {
   expect resumes > 100
 }
 
-const short_roll: List<Text> = ["flaw 170 5 99", "at 230", "extend 1 180", "flaw 9 1 5", "end 260"]
+// Had the rescore been saved too, the report that's sent again would have the flaw cut out.
+test "a rescore that waits for a repeated distance's answer changes no cut after a break" {
+  lines: List<Text> = ["flaw 100 5 1", "at 180", "at 180", "rescore 1 99", "at 200", "end 240"]
+  with_server(() => {
+    var table = Table.start("R1", lines)
+    table.take_turn(lines.size, _ => [])
+    table.finish()
+    expect table.outcome == unbroken(lines)
+    expect table.outcome.cuts != unbroken(lines[..4] + ["at 180"] + lines[4..]).cuts
+  })
+}
+
+const short_roll: List<Text> = [
+  "flaw 170 5 99", "at 230", "extend 1 180", "flaw 9 1 5", "rescore 2 3", "end 260",
+]
 
 test "whatever fails, a ticket that was sent stays, and the roll ends as it would have" {
   set_time_limit(120s)
