@@ -49,6 +49,7 @@ fn check_most_tickets(port: net.Port) {
   table = net.connect("127.0.0.1", port)
   _ = ask(table, "resume R1 499999 500000")
   _ = ask(table, "flaw 0 500000 1")
+  if ask(table, "rescore 1 0").count(" waste 1\n") != 499_999 { panic("a regrade wasn't sent") }
   expect_ending(ask(table, "end 500000"), "total 0 500000\nok\n")
   if ask(table, "resume R1 500000 500000").count("regrade ") != 499_999 {
     panic("a regrade was lost")

@@ -14,6 +14,7 @@ fn main() {
 
   check_largest_roll(port)
   check_largest_extension(port)
+  check_largest_rescore(port)
   check_largest_numbers(port)
   check_flaw_quota(port)
   check_backlog_holds_nobody_up(port)
@@ -51,6 +52,22 @@ fn check_largest_extension(port: net.Port) {
   if regrades != 9997 { panic("{regrades} tickets were corrected") }
   closing = ask(table, ["end 500000"])
   if not closing.ends_with("total 499950 50\nok\n") { panic("wrong totals: {closing}") }
+}
+
+// The last flaw that a roll may have lies over nearly all of the most pieces, and is rescored late.
+fn check_largest_rescore(port: net.Port) {
+  table = start_roll(port, ["grade A 50 50 1", "roll 5000 1 4999"])
+  _ = ask(table, List.filled(20_000, "flaw 0 500000 0"))
+  _ = ask(table, List.filled_by(100, i => "at {(i + 1) * 4999}"))
+
+  scrapped = ask(table, ["rescore 20000 1000000"]).count(" waste 1000000\n")
+  restored = ask(table, ["rescore 20000 1"]).count(" A 1\n")
+  if (scrapped, restored) != (9997, 9997) {
+    panic("{scrapped} tickets were scrapped, and {restored} restored")
+  }
+
+  closing = ask(table, ["end 500000"])
+  if not closing.ends_with("total 500000 0\nok\n") { panic("wrong totals: {closing}") }
 }
 
 // The planner's sums aren't proved to fit, so this makes them as large as a table can.
