@@ -15,6 +15,7 @@ fn main() {
   other_port = net.Port.of(Int(port) + 1) else panic("no port is left")
   check_largest_roll(port)
   check_most_tickets(port)
+  check_flaw_turned_away(port)
   check_most_rolls(port, other_port)
 }
 
@@ -56,6 +57,22 @@ fn check_most_tickets(port: net.Port) {
   }
 
   if ask(table, "tickets R1").count("ticket ") != 500_000 { panic("a ticket was lost") }
+  stop_server(server)
+}
+
+// The roll can be resumed, and no ticket counts the flaw that was one too many.
+fn check_flaw_turned_away(port: net.Port) {
+  flaws = List.filled(20_000, Flaw { from: 60, to: 61, severity: 0 })
+  put_roll("flawed", flaws, every_cm: 50, up_to: 50)
+  server = start_server(port, "flawed")
+  first = net.connect("127.0.0.1", port)
+  _ = ask(first, "resume R1 1 51")
+  expect_ending(ask(first, "flaw 0 100 99"), "bye too_many_flaws\n")
+
+  second = net.connect("127.0.0.1", port)
+  expect_ending(ask(second, "resume R1 1 51"), "resumed 20000 51\nok\n")
+  expect_ending(ask(second, "rescore 20000 2"), "ok\n")
+  expect_ending(ask(second, "end 100"), "G 2\ntotal 100 0\nok\n")
   stop_server(server)
 }
 
@@ -131,12 +148,17 @@ fn stop_server(server: exec.Child) { _ = exec.stop(server, :term, 10s) }
 fn ask(table: net.Conn, line: Str) -> Text {
   table.add("{line}\n".bytes)
   var text = ""
-  while not text.ends_with("ok\n") and not (text.starts_with("refused ") and text.ends_with("\n")) {
+  while not is_whole(text) {
     text += (table.next()
       else panic("the server hung up at {line}: {text.last_bytes(80)}")).utf8_lossy()
   }
 
   text
+}
+
+fn is_whole(answer: Str) -> Bool {
+  is_refusal = answer.starts_with("refused ") or answer.starts_with("bye ")
+  answer.ends_with(if is_refusal { "\n" } else { "ok\n" })
 }
 
 fn expect_ending(answer: Str, ending: Str) {
