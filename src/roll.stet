@@ -80,6 +80,7 @@ pub fn Roll.advance(edit self, traveled: Position) -> List<Ticket> {
   proved require traveled >= @traveled and not @has_ended
   claim @traveled == traveled
   claim every ticket in result { can_cut(@machine, traveled, ticket.to) }
+  claim every ticket in result { not ticket.is_regraded }
   claim @ledger.tickets == old @ledger.tickets + result
 
   // No planned cut is missed: it's ordered now, or it can still be made a whole step later.
