@@ -59,4 +59,4 @@
 - A distance may repeat but not go back.
 - A blank line, an unknown command or a number out of range is a bad line. It closes the connection, since it may have been a flaw.
 - A connection is closed after an hour of silence, or a minute of it within a line. Repeating `at` keeps it open.
-- After a lost connection, a table whose roll has no name gives its grades again and starts a new roll, measured from the last cut whose ticket arrived. It sends that cloth's flaws again before its first `at`, each as far as it's known, and one that lies across the cut from position 0. They're numbered from 1 again. If the cloth hasn't moved, it then gets the cuts that it would have had, unless that ticket was waste: the new roll's first stretch may bet, so its cuts may differ. Earlier tickets aren't sent again, and can no longer be corrected.
+- After a lost connection, a table whose roll has no name gives its grades again and starts a new roll, measured from the last cut whose ticket arrived. It sends that cloth's flaws again before its first `at`, each as far as it's known and at its latest severity, and one that lies across the cut from position 0. They're numbered from 1 again. If the cloth hasn't moved, it then gets the cuts that it would have had, unless that ticket was waste: the new roll's first stretch may bet, so its cuts may differ. Earlier tickets aren't sent again, and can no longer be corrected.

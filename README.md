@@ -43,6 +43,7 @@ Lines are UTF-8 words, and end in LF or CR LF. Numbers are whole. Lengths are in
 | `roll GAP LEAD STEP [NAME]` | A roll's start is at the table. The knife is GAP further on, the cutter needs LEAD of notice, and the table will report at least every STEP. LEAD + STEP can't exceed GAP. A roll with a NAME is kept. |
 | `flaw POSITION LENGTH SEVERITY` | A flaw, which adds SEVERITY points to every piece that holds any of it. Send it before the `at` that covers its start. Each `flaw` line counts separately, even where two touch. |
 | `extend NUMBER TO` | That flaw now ends at position TO, and is still one flaw, with the same start and severity. A roll's flaws are numbered from 1, in the order of their `flaw` lines. Send it before the `at` or `end` that passes the flaw's old end. TO may repeat that end. |
+| `rescore NUMBER SEVERITY` | That flaw now has this severity, or 0 for a false alarm, and keeps its number, start and end. From the next report on, cuts are chosen with it. Cuts that were already ordered stay, and their tickets are corrected. |
 | `at DISTANCE` | That much cloth has passed the table, so the knife is at DISTANCE − GAP. |
 | `end LENGTH` | The roll's end is at the table. All the remaining cuts are ordered. |
 | `resume NAME TICKETS DISTANCE` | Go on with a named roll. The table has its first TICKETS tickets, with their cuts, and the cloth stands at DISTANCE. |
@@ -55,7 +56,7 @@ Each line is answered by any number of the first five below, and then by one of 
 |-|-|
 | `cut POSITION` | Cut there. It's at least LEAD from the knife. |
 | `ticket NUMBER FROM TO GRADE POINTS` | The stretch that ends at that cut, or with the roll. GRADE is `waste` if it meets no grade. |
-| `regrade NUMBER FROM TO GRADE POINTS` | A flaw was reported, or extended into this stretch, after it was ticketed. This replaces that ticket. |
+| `regrade NUMBER FROM TO GRADE POINTS` | A flaw was reported in this stretch, extended into it or given another severity after it was ticketed. This replaces that ticket. |
 | `total PIECES WASTE` | The lengths of all the roll's pieces and of its waste, after `end`. |
 | `resumed FLAWS LAST` | The roll has that many flaws, and LAST is its latest `at` or `end`, or 0. |
 | `ok` | The line is done. |
@@ -64,10 +65,12 @@ Each line is answered by any number of the first five below, and then by one of 
 
 A `cut` and its `ticket` are sent together. The table should act on a cut only once it has both, so that a lost connection leaves no piece without a ticket. It should also stop the cloth before it has moved LEAD past a report that's still unanswered, since the answer may hold a cut there.
 
-A roll can be 5 km long, with 16 grade lines, 20,000 flaws and a gap of 50 m. A flaw's NUMBER runs from 1 to 20,000. A grade's shortest piece is at least 50 cm, and its name has at most 32 bytes. Points and prices go up to 1,000,000, and a line up to 256 bytes. A report takes about 20 µs with a 5 m gap and three grades, and 1 to 3 ms at those limits.
+A roll can be 5 km long, with 16 grade lines, 20,000 flaws and a gap of 50 m. A flaw's NUMBER runs from 1 to 20,000, and an `extend` or `rescore` isn't another flaw. A grade's shortest piece is at least 50 cm, and its name has at most 32 bytes. Points and prices go up to 1,000,000, and a line up to 256 bytes. A report takes about 20 µs with a 5 m gap and three grades, and 1 to 3 ms at those limits.
 
 ## Named rolls
 A named roll outlives its connection and the server. A line that changes it is saved whole or not at all, and is answered only once it's on disk. If saving fails, the answer is `bye not_saved`. A roll's name is formed like a grade's, and 10,000 rolls can be kept.
+
+A roll can be resumed after `bye too_many_flaws`, with one limit: **no ticket counts the flaw that was turned away,** so a piece that holds it may have too good a grade. The table has to leave it out, since it closes the connection each time.
 
 After a break, the table sends `resume` on a new connection. With every ticket as it now stands, the answer gives:
 1. `resumed FLAWS LAST`.
@@ -77,7 +80,8 @@ After a break, the table sends `resume` on a new connection. With every ticket a
 
 The table then repeats its unanswered lines, leaving out the flaws and reports that the roll already has.
 - An `extend` that the roll already has changes nothing. It gets `moved_back` if a later one was saved too.
-- LAST can't show whether an `at` arrived that repeated the distance before it. Send that one again, unless the roll has a later flaw or report, and send no `extend` while it's unanswered.
+- A `rescore` that the roll already has changes nothing either, unless a later one of that flaw was saved too. It then brings the older severity back, with its regrades, until the later one is repeated. So repeat them all, in order.
+- LAST can't show whether an `at` arrived that repeated the distance before it, which is 0 at first. Send that one again, unless the roll has a later flaw or report, and send no `extend` or `rescore` while it's unanswered.
 - If the unanswered line was the `roll` itself, `unknown_roll` means that the grades and that line have to be sent again.
 
 A `resume` is refused with the first that fits of `not_saving`, `roll_running` if this connection has a roll, `unknown_roll`, `no_ticket` if the roll has fewer than TICKETS, `moved_back` if DISTANCE is below LAST, and `too_late` if a cut to be sent again is below DISTANCE − GAP. Otherwise it drops any grades given for a next roll. Unless the roll has ended, it now belongs to this connection, and any other that had it is left with no roll. An `at` or `end` that's more than LEAD below DISTANCE then gets `moved_back`.
@@ -97,8 +101,9 @@ These hold for every sequence of commands, with the knife's place taken from the
 - Every cut is at least LEAD from the knife when it's first ordered, and in cloth that the table has seen. No cut is later moved or taken back.
 - At each report, every cut that the planner wants is either ordered, or can still be made a whole STEP later. At `end` they're all ordered. That it wants the right ones is only tested.
 - A roll's tickets cover it from start to end with no gap or overlap. `total` gives the length of those with a grade and then of the waste, and the two add up to the roll's length.
-- However often or late a flaw is extended, every ticket has the points of all the reported flaws that touch it, each counted once, and never a grade whose length or flaw limits it breaks. It has the dearest grade that it meets, and is waste only if it meets none.
+- However often or late a flaw is extended or rescored, every ticket has the points of all the reported flaws that touch it, each counted once at its latest severity, and never a grade whose length or flaw limits it breaks. It has the dearest grade that it meets, and is waste only if it meets none.
 - A late flaw gets a `regrade` for each of the roll's tickets that it touches, and for no other. An `extend` moves the end of just that flaw, and gets one for each ticket that it newly touches, in order, and for no other. No ticket changes without one.
+- A `rescore` changes the severity of just that flaw, and no flaw's number, start or end. It gets a `regrade` for each ticket that the flaw touches, in order, and for no other, or none if the severity is the same. No other command changes a severity.
 - A grade has the price that the table gave, or else the default in NOTES.md. A new name's default is never above the price of an earlier grade.
 - A command is refused only when it's out of turn, names a flaw that the roll doesn't have, goes back or is over a quota, and with the reason that fits. It then changes nothing. A new roll inherits nothing from the last.
 
@@ -123,13 +128,14 @@ The proofs stop at the listener's `read_line`, `send` and `flush`, so they say n
 - That cloth isn't scrapped strip after strip. On 1,500 rolls where a grade at two thirds of the top price or more takes any flaws, no run of waste was longer than the gap, except near the roll's end.
 - That a table which keeps its step and reports its flaws on time loses no piece to a missed cut. On 1,500 flawed rolls, cloth that had met a grade became waste only where it could still have grown into a longer, dearer grade.
 - That a flaw which is extended on time gets the same cuts as one that's sent whole, and no regrade, on 300 rolls.
+- That a flaw which is rescored before a report covers its start gets the same cuts, tickets and total as one that's sent with that severity, on 300 rolls.
 - That a connection keeps its roll from one line to the next, and that the first of two grades with the same price wins. An audit checks 500 random rolls from their lines alone, with their prices, refusals and regrades.
 - That tables don't disturb each other, though the compiler does check that running a command reaches nothing outside its session.
-- That a table which resumes ends with the same cuts, tickets and total as one with no break. That's on 200 rolls with late flaws, lost lines and answers, kills and power cuts, and on one with a simulated fault at each step of its saves.
+- That a table which resumes ends with the same cuts, tickets and total as one with no break. That's on 200 rolls with late flaws and rescores, lost lines and answers, kills and power cuts, and on one with a simulated fault at each step of its saves.
 - That a ticket which was sent, or listed, outlasts those faults, and that a forgotten roll stays gone.
 - Which connection has a named roll, also when two act at once. Also saving a new roll, loading the right one, the other refusals for named rolls, what `tickets` lists, odd names, damaged files and the folder's lock.
 - Going on with an unnamed roll after a lost connection, the limits on a line's size and on positions, points and flaw numbers, timeouts, a full server and shutdown.
-- On real sockets: that a cut doesn't wait for a backlog of lines, the largest roll, the largest extension and the largest numbers. On a real disk: the largest named rolls, and that a report takes less than three times as long among 10,000 rolls as alone.
+- On real sockets: that a cut doesn't wait for a backlog of lines, the largest roll, the largest extension and rescore, and the largest numbers. On a real disk: the largest named rolls, resuming after `bye too_many_flaws`, and that a report takes less than three times as long among 10,000 rolls as alone.
 
 The planner's indexes and sums, and the sum of a ticket's points, are checked as the program runs. A failure would close only that table's connection.
 
