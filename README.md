@@ -97,30 +97,34 @@ Each roll is one file, which every line replaces, with two syncs of the disk. So
 Other tables go on while a roll is loaded.
 
 ## What's proved
-These hold for every sequence of commands, with the knife's place taken from the report that's being answered, even if a later one has already arrived.
+These hold for every sequence of commands. The knife's place is taken from the report that's being answered, even if the cloth has moved on since.
 - Every cut is at least LEAD from the knife when it's first ordered, and in cloth that the table has seen. No cut is later moved or taken back.
-- At each report, every cut that the planner wants is either ordered, or can still be made a whole STEP later. At `end` they're all ordered. That it wants the right ones is only tested.
+- At each report, every cut that the planner wants is either ordered, or can still be made a whole STEP later. At `end` they're all ordered. That it wants the right ones is only tested, so no proof limits the waste.
 - A roll's tickets cover it from start to end with no gap or overlap. `total` gives the length of those with a grade and then of the waste, and the two add up to the roll's length.
-- However often or late a flaw is extended or rescored, every ticket has the points of all the reported flaws that touch it, each counted once at its latest severity, and never a grade whose length or flaw limits it breaks. It has the dearest grade that it meets, and is waste only if it meets none.
-- A late flaw gets a `regrade` for each of the roll's tickets that it touches, and for no other. An `extend` moves the end of just that flaw, and gets one for each ticket that it newly touches, in order, and for no other. No ticket changes without one.
-- A `rescore` changes the severity of just that flaw, and no flaw's number, start or end. It gets a `regrade` for each ticket that the flaw touches, in order, and for no other, or none if the severity is the same. No other command changes a severity.
+- Every ticket has the points of all the accepted flaws that touch it, each counted once at its latest severity. That holds however often or late a flaw is extended or rescored. A flaw that was refused or turned away counts nowhere.
+- With those points, a ticket never has a grade whose length or flaw limits it breaks. It has the dearest grade that it meets, and is waste only if it meets none.
+- An `extend` changes just that flaw's end, and a `rescore` just its severity. No other command changes a flaw.
+- No ticket changes without a `regrade`. A late flaw gets one for each ticket that it touches, and an `extend` for each that it newly touches. A `rescore` gets one for each that the flaw touches, unless the severity is the same. They come in order, and there are no others.
 - A grade has the price that the table gave, or else the default in NOTES.md. A new name's default is never above the price of an earlier grade.
 - A command is refused only when it's out of turn, names a flaw that the roll doesn't have, goes back or is over a quota, and with the reason that fits. It then changes nothing. A new roll inherits nothing from the last.
 
-These hold for a named roll, given the roll that was loaded for a `resume`.
-- No cut is sent again, or ordered afterward, at a point that has passed the knife, going by the reports and that `resume`.
-- The answer has the roll's count of flaws and its last report, a `regrade` for just those of the table's tickets that are marked as having had one, every later ticket, and the total if it has ended. A ticket that's regraded gets that mark, and keeps it.
-- It's refused as `no_ticket`, `moved_back` or `too_late` just when that fits, and then changes nothing. Otherwise the roll goes on as it was loaded, unless it has ended.
-- While a connection has the roll, a `flaw`, `extend`, `at` or `end` isn't accepted until a durable save has returned for the roll as that line left it.
-- The bytes that are saved read back as a roll with the same machine, grades, flaws, distance, cuts, marks and ending.
+These hold for a named roll.
+- While a connection has the roll, a `flaw`, `extend`, `rescore`, `at` or `end` isn't accepted until the roll, as that line left it, has been saved to disk.
+- What's saved reads back as a roll with the same machine, grades, flaws, distance and cuts. It keeps which tickets have had a `regrade`, and whether the roll has ended.
+- After a `resume`, no cut is sent again or newly ordered at a point that has passed the knife, going by the reports and that `resume`. Either kind may be closer than LEAD to where the knife now stands, or right at it.
+- The answer to a `resume` has the roll's count of flaws and its last report, a `regrade` for just those of the table's tickets that have ever had one, every later ticket, and the total if the roll has ended.
+- A `resume` is refused as `no_ticket`, `moved_back` or `too_late` just when that fits, and then changes nothing. Otherwise the roll goes on as it was loaded, unless it has ended.
 
 These hold for every line that a connection reads.
-- It's run once, as the command whose words and numbers it has, unless it gets `bye not_saved` first. If it spells no command, it gets `bye bad_line`, and no line makes the parser panic.
-- The lines that are sent for it have just the cuts, tickets and totals of that command's answer, in order.
+- It's read as the request whose words and numbers it has. If it spells none, it gets `bye bad_line`, and no line makes the parser panic.
+- It's run once, unless it gets `bye not_saved` first. Its reply has just the cuts, tickets, regrades and totals of its answer, in order.
 - Its reply is sent and flushed before the next line is read, and no line is skipped. No line is read after `bye bad_line`, `bye too_many_flaws` or `bye not_saved`.
-- Without `--data`, the four lines for named rolls get `not_saving`.
+- Without `--data`, a `roll` with a name, `resume`, `tickets` and `forget` get `not_saving`.
 
-The proofs stop at the listener's `read_line`, `send` and `flush`, so they say nothing of how long a reply takes to work out or to arrive. LEAD has to cover that. Apart from the parser's, they don't rule out a panic.
+The proofs leave three gaps.
+- **Those four lines for named rolls are proved only in parts.** It's only tested that each acts on the right roll, with the numbers that were read, and that its answer is passed back unchanged.
+- **A reply may be slow.** Nothing is proved about how long it takes to work out or to arrive, so LEAD has to cover that.
+- **A reply may never come.** A panic outside the parser, or running out of memory, closes the connection with no `bye`, and a roll with no name is then lost. Without `--data`, a `rescore` across 125,000 tickets is known to run out of memory (see REVIEWS.md).
 
 ## What's only tested
 - That the cuts are good ones. The planner matches a search of all possible plans on small cases, and so do the cuts that are ordered along 200 small flawed rolls. On made-up rolls with the example's grades, a flaw every 8 m and 5 m in sight, it earns 92% of what knowing the whole roll would, and about 40% more than cutting every 30 m. With other grades on poor cloth, lost bets can make it earn less than fixed cuts.
@@ -135,7 +139,7 @@ The proofs stop at the listener's `read_line`, `send` and `flush`, so they say n
 - That a ticket which was sent, or listed, outlasts those faults, and that a forgotten roll stays gone.
 - Which connection has a named roll, also when two act at once. Also saving a new roll, loading the right one, the other refusals for named rolls, what `tickets` lists, odd names, damaged files and the folder's lock.
 - Going on with an unnamed roll after a lost connection, the limits on a line's size and on positions, points and flaw numbers, timeouts, a full server and shutdown.
-- On real sockets: that a cut doesn't wait for a backlog of lines, the largest roll, the largest extension and rescore, and the largest numbers. On a real disk: the largest named rolls, resuming after `bye too_many_flaws`, and that a report takes less than three times as long among 10,000 rolls as alone.
+- On real sockets: that a cut doesn't wait for a backlog of lines, the longest roll, an extension and a rescore across 10,000 tickets, and the largest numbers. On a real disk: the largest named rolls, resuming after `bye too_many_flaws`, and that a report takes less than three times as long among 10,000 rolls as alone.
 
 The planner's indexes and sums, and the sum of a ticket's points, are checked as the program runs. A failure would close only that table's connection.
 
