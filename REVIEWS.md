@@ -35,3 +35,26 @@ All of it ran against the built server, on real sockets.
 - A roll's file cut short or changed at every byte, or replaced by a link. The folder moved or removed while in use, and a second server on it, also through a link.
 - Odd words, numbers and names, lines at the size limit, half a line before a close, a bad line ahead of a backlog, an empty roll, and the ticket's first four cases.
 - 8 connections listing a roll of 20,000 flaws and 10,000 tickets, which held another table's report up by 16 ms at most.
+
+## 2027-01-07, a second review, at 6f6b4b1
+No new bug was found. The code is the same as in the review above, and its `rescore` across 125,000 tickets still loses the roll.
+
+### More gaps, for the owner to decide
+Each was tried, and follows from README.md or NOTES.md, but could hurt a user. The first two give a piece too good a grade, and neither page warns of that.
+
+6. **A refused `roll` leaves its grades for the next one.** With R1 already kept, `grade A 300 600 50` and `roll 500 50 200 R1` get `name_taken`. The table turns to another roll, with `grade A 300 600 2` and `roll 500 50 200 R6`. Then `flaw 100 400 40` and `end 600` give `ticket 1 0 600 A 40`, though the table meant A to allow 2 points. On a new connection that stretch is waste. A table has to reconnect to drop the old grades.
+7. **If `name_taken` is lost in a break, the table can take another table's roll.** One table sends `grade A 300 600 50` and `roll 500 50 200 R5`. A second sends `grade A 300 600 2` and the same `roll`, and loses its connection. As README.md says, it sends `resume R5 0 0`, and `resumed 0 0` looks like its own roll. The flaw and `end` above then give it `A 40`, and the first table gets `no_roll`. It takes a roll whose last report isn't beyond the second table's distance.
+8. **A roll's last meters can't be corrected after `end`, even if it's named.** After the ticket's opening with a name, `at 400`, `flaw 590 5 1` and `end 600` give `A 1`. An inspector who sees a moment later that it's a hole gets `no_roll` for `rescore 1 99`, also after a `resume`, and `tickets` goes on listing `A 1`.
+9. **One distance that's too large spoils the rest of a roll.** With README.md's first grades and machine, `at 40000` in place of `at 400` gives `ticket 1 0 39550 waste 0`. The true `at`, `end 6000` and a `resume` at the true distance all get `moved_back`. The table can only start a new roll.
+10. **A `resume` can order a cut with no notice.** With a 500 cm gap and an unanswered `cut 600`, a `resume` at 1100 sends that cut again, right at the knife. A table that stops the cloth as README.md says can get within 1 cm of that, so the cutter has to be able to cut standing cloth without its lead.
+
+### What was tried
+All of it ran against the built server, on real sockets.
+- **Whether the cuts are the best ones.** A separate search of every cut position, with the documented ties and limit on bets, gave the same cuts at each of 6 million reports on 43,000 rolls. Those were up to 5 m long, with gaps from 2 cm, late reports, rescores, and prices that were equal or a million to one.
+- **The same cloth, told in other ways.** 6,000 rolls kept their cuts and grades with the flaws sent ahead and shuffled, rescored or extended at the last moment, mixed with flaws of severity 0, or with all prices and points multiplied by 10,000. On 3,879 of them, starting an unnamed roll again after a piece gave the same later tickets.
+- **A failing disk.** In 141 runs, one sync, write, rename or open was set to fail, at each such call in turn. Either the server exited with 1 as it started, or the table, resuming where it had to, ended with the tickets of an unbroken roll and no stray file.
+- **A slow disk.** With 100 ms for each sync and 64 named rolls at once, a report took at most 315 ms, and 1 ms on an unnamed roll beside them.
+- **Stopping while busy.** 40 stops by SIGTERM or SIGINT, with 6 tables working through backlogs. Each got `bye shutting_down`, and just its answered reports were kept.
+- **A full or long-running server.** With 256 descriptors and 300 callers, the 48 that got in all saved their reports. Memory and descriptors stayed level over 20,000 rolls that were made and forgotten. A roll outlasted 10 minutes of silence, and half a line got `bye idle` after a minute.
+- **The largest saved roll,** with 20,000 flaws and nearly 500,000 tickets of 20 billion points. It was rescored, listed while running, ended and resumed in README.md's time and memory. A refused `resume` of a roll with 10,000 tickets held that roll's table up by 0.16 s.
+- Names that look like HTTP or paths on a connection's first line, lines sent a byte at a time, a table that closes its sending side with 2,000 lines waiting, and one server's folder inside another's.
