@@ -82,6 +82,32 @@ test "a name that's taken is refused after the other refusals, and the grades st
   })
 }
 
+const flawed_end = "flaw 100 400 40\nend 600\n"
+const sold_as_a = "ok\nticket 1 0 600 A 40\ntotal 600 0\nok\n"
+const scrapped = "ok\nticket 1 0 600 waste 40\ntotal 0 600\nok\n"
+
+test "after a refused roll, new grades replace its own, and another name alone keeps them" {
+  (next_roll, ending) =
+    each(("grade A 300 600 2\nroll 500 50 200 R6\n", scrapped), ("roll 500 50 200 R7\n", sold_as_a))
+  with_server(() => {
+    open_roll("a")
+    expect send("b", "grade A 300 600 50\nroll 500 50 200 R1\n") == "ok\nrefused name_taken\n"
+    expect send("b", next_roll) == "ok\n".repeat(next_roll.count("\n"))
+    expect send("b", flawed_end) == ending
+  })
+}
+
+test "a refused roll's grades count toward neither the sixteen lines nor a default price" {
+  with_server(() => {
+    open_roll("a")
+    expect send("b", "grade A 300 600 50\n".repeat(16)) == "ok\n".repeat(16)
+    expect send("b", "roll 500 50 200 R1\nat 200\n") == "refused name_taken\nrefused no_roll\n"
+    expect send("b", "grade B 300 600 20\ngrade A 300 600 20\nroll 500 50 200 R8\n")
+      == "ok\nok\nok\n"
+    expect send("b", "end 600\n") == "ticket 1 0 600 B 0\ntotal 600 0\nok\n"
+  })
+}
+
 test "of tables that ask for one name at once, just one gets it" {
   with_server(() => {
     set_disk_fault(:slow(10ms))
@@ -116,6 +142,14 @@ test "without a data folder, the lines for named rolls are refused before all el
   scenarios.run(main.main, settings: ["--listen", "127.0.0.1:8090"], () => {
     expect send("a", "{line}\n") == "refused not_saving\n"
     expect send("a", "{grades}roll 500 50 200\n{line}\n") == "ok\nok\nok\nrefused not_saving\n"
+  })
+}
+
+test "without a data folder, new grades replace those of a named roll" {
+  scenarios.run(main.main, settings: ["--listen", "127.0.0.1:8090"], () => {
+    expect send("a", "grade A 300 600 50\nroll 500 50 200 R1\n") == "ok\nrefused not_saving\n"
+    expect send("a", "grade A 300 600 2\nroll 500 50 200\n") == "ok\nok\n"
+    expect send("a", flawed_end) == scrapped
   })
 }
 
@@ -352,6 +386,10 @@ test "10,000 rolls are kept, and no more" {
       expect send("a", "{grades}roll 500 50 200 R1\nroll 500 50 200 R2\n")
         == "ok\nok\nrefused name_taken\nrefused too_many_rolls\n"
       expect send("a", "forget old-7\nroll 500 50 200 R2\n") == "ok\nok\n"
+
+      // A roll that finds no place leaves no grades among the next one's.
+      expect send("c", "grade A 300 600 50\nroll 500 50 200 R3\n") == "ok\nrefused too_many_rolls\n"
+      expect send("c", "grade A 300 600 2\nroll 500 50 200\n{flawed_end}") == "ok\nok\n{scrapped}"
     },
   )
 }
