@@ -5,8 +5,10 @@ type Limits { name: Text, shortest: Int, longest: Int, max_points: Int, price: I
 type Stretch { from: Int, to: Int, grade: Text, points: Int }
 
 pub type Audit {
+  names: Set<Text>?,  // of the rolls that are kept, if the server has a data folder
   limits: List<Limits> = [],
-  flaws: List<(Int, Int, Int)> = [],  // start, length and severity
+  is_after_refused_roll: Bool = false,  // with no grade since
+  flaws: List<(Int, Int, Int)> = [],    // start, length and severity
   gap: Int = 0,
   lead: Int = 0,
   traveled: Int = 0,
@@ -15,14 +17,23 @@ pub type Audit {
   pub readonly rolls_ended: Int = 0,
 }
 
-pub fn Audit.new() -> Audit { Audit {} }
+pub fn Audit.new(is_saving: Bool = false) -> Audit {
+  Audit { names: if is_saving { Set<Text>() } else { none } }
+}
 
 pub fn int(word: Str) -> Int { word.to_int() else panic("not a number: {word}") }
 
-// Takes one line from the table, and all that the server answered.
+// Takes one line from the table, and all that the server answered. It can't follow a `resume` or
+// `tickets` for a roll that's kept.
 pub fn Audit.check(edit self, command: Str, answer: Str) {
+  if command.starts_with("grade ") and @is_after_refused_roll and @gap == 0 {
+    @limits.clear()
+    @is_after_refused_roll = false
+  }
+
   if @due_refusal(command) is some(reason) {
     expect answer == "refused {reason}\n"
+    if command.starts_with("roll ") { @is_after_refused_roll = true }
     return
   }
 
@@ -34,7 +45,7 @@ pub fn Audit.check(edit self, command: Str, answer: Str) {
   for stretch in @stretches { @check_grade(stretch) }
   if command.starts_with("end ") {
     expect answer.contains("total ")
-    self = Audit { rolls_ended: @rolls_ended + 1 }
+    self = Audit { names: @names, rolls_ended: @rolls_ended + 1 }
   } else {
     expect @stretches.map(each => each.to) == @cuts
   }
@@ -43,9 +54,12 @@ pub fn Audit.check(edit self, command: Str, answer: Str) {
 fn Audit.due_refusal(self, command: Str) -> Text? {
   is_running = @gap > 0
   match command.words().list() {
-    ["grade" | "roll", ..] if is_running => "roll_running"
+    ["roll", _, _, _, _] | ["resume" | "tickets" | "forget", ..] if @names is none => "not_saving"
+    ["grade" | "roll" | "resume", ..] if is_running => "roll_running"
     ["grade", ..] if @limits.size == 16 => "too_many_grades"
     ["roll", ..] if @limits.is_empty() => "no_grades"
+    ["roll", _, _, _, name] if @is_kept(name) => "name_taken"
+    ["resume" | "tickets" | "forget", name, ..] if not @is_kept(name) => "unknown_roll"
     ["flaw" | "extend" | "rescore" | "at" | "end", ..] if not is_running => "no_roll"
     ["extend" | "rescore", number, _] if int(number) > @flaws.size => "no_flaw"
     ["extend", number, to] if int(to) < @flaws[int(number) - 1].0 + @flaws[int(number) - 1].1 =>
@@ -54,6 +68,8 @@ fn Audit.due_refusal(self, command: Str) -> Text? {
     else => none
   }
 }
+
+fn Audit.is_kept(self, name: Str) -> Bool { @names is some(names) and names.has(name) }
 
 fn Audit.usual_price(self, name: Str) -> Int {
   if @limits.is_empty() { return 100 }
@@ -76,9 +92,10 @@ fn Audit.hear_table(edit self, line: Str) {
       max_points: int(points),
       price: words.get(5).map(price => int(price)) else @usual_price(name),
     })
-    ["roll", gap, lead, _] => {
+    ["roll", gap, lead, ..] => {
       @gap = int(gap)
       @lead = int(lead)
+      if edit @names is some(names) and words.get(4) is some(name) { names.add(name) }
     }
     ["flaw", from, length, severity] => @flaws.push((int(from), int(length), int(severity)))
     ["extend", number, to] => {

@@ -36,6 +36,24 @@ pub fn Desk.run(edit self, request: Request) -> Answer fails Refusal {
     fails refusal and refusal is :not_saving
   }
 
+  // No grade joins those of a refused roll, whatever the reason and whatever lines come between.
+  claim if request is :named_roll(_, _) | :command(:roll(_)) and fails refusal {
+    refusal.ends_connection or @session.open_grades().is_empty()
+  }
+
+  claim if request is not :command(:grade(_)) and old @session.open_grades().is_empty() {
+    @session.open_grades().is_empty()
+  }
+
+  // A table that has no roll keeps its grades through a refusal, so it can try another name.
+  claim if fails refusal and not refusal.ends_connection and old @hold is none {
+    @session.grades() == old @session.grades()
+  }
+
+  claim if request is :named_roll(_, _) and succeeds {
+    @session.has_roll() and @session.roll().ledger.grades == old @session.grades()
+  }
+
   @give_up_taken_roll()
   match request {
     :command(command) => @run_command(command)

@@ -1,10 +1,12 @@
 // These tests run the real main with a data folder, on a simulated disk, network and clock.
 import codec
+import random
 import tasks
 import server/scenarios {
   checkpoint, close, kill, power_loss, read_file, run_command, send_sigterm, set_disk_fault, start,
   wait, write_bytes, write_file,
 }
+import ./audit { Audit }
 import ./main
 
 with scenarios
@@ -106,6 +108,33 @@ test "a refused roll's grades count toward neither the sixteen lines nor a defau
       == "ok\nok\nok\n"
     expect send("b", "end 600\n") == "ticket 1 0 600 B 0\ntotal 600 0\nok\n"
   })
+}
+
+// Some lines of a table that keeps changing its mind, and mostly asks for names that are taken.
+fn undecided_lines(edit rng: random.Rng) -> List<Text> {
+  price = if rng.below(3) == 0 { "{1 + rng.below(100)}" } else { "" }
+  grade = "grade G{rng.below(3)} 300 600 {rng.below(50)} {price}"
+  match rng.below(14) {
+    0..=3 => [grade]
+    4 => List.filled(15 + rng.below(3), grade)
+    5..=7 => ["roll 500 50 200 R{rng.below(3)}"]
+    8 => ["roll 500 50 200 new-{rng.below(1000)}"]
+    9 => ["roll 500 50 200"]
+    10 => [["resume R9 0 0", "tickets R9", "forget R9", "at 0"][rng.below(4)]]
+    else => ["flaw 0 600 {rng.below(50)}", "end 600"]
+  }
+}
+
+test "whichever rolls are refused, a roll has just the grades that were given for it" {
+  is_saving = each(true, false)
+  var rng = random.new(each(0..4)), audit = Audit(is_saving)
+  scenarios.run(main.main, settings: settings[..if is_saving { 4 } else { 2 }], () => {
+    for _ in 0..600 {
+      for line in undecided_lines(edit rng) { audit.check(line, send("a", "{line}\n")) }
+    }
+  })
+
+  expect audit.rolls_ended > 15
 }
 
 test "of tables that ask for one name at once, just one gets it" {

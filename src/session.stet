@@ -26,10 +26,16 @@ pub fn Session.has_roll(self) -> Bool { @running is not none }
 
 pub fn Session.roll(self) -> read Roll { @running else panic("no roll is running") }
 
+// The grades that a roll would have if it started now.
+pub spec fn Session.grades(self) -> [Grade] { @next_grades }
+
+// The grades that another `grade` line would join.
+pub spec fn Session.open_grades(self) -> [Grade] { @next_grades }
+
 // Why a command has to be refused, if it does. The quotas are README.md's, and not the code's.
 spec fn Session.due_refusal(self, command: Command) -> Refusal? {
   match (@running, command) {
-    (none, :grade(_)) if @next_grades.size >= 16 => :too_many_grades
+    (none, :grade(_)) if @open_grades().size >= 16 => :too_many_grades
     (none, :roll(_)) if @next_grades.is_empty() => :no_grades
     (none, :flaw(_) | :extend(_, _) | :rescore(_, _) | :at(_) | :end(_)) => :no_roll
     (some(_), :grade(_) | :roll(_)) => :roll_running
@@ -84,21 +90,22 @@ pub fn Session.run(edit self, command: Command) -> Answer fails Refusal uses not
     result is :done
       and @running is none
       and @next_grades.last() is some(grade)
-      and @next_grades == old @next_grades + [grade]
+      and @next_grades == old @open_grades() + [grade]
+      and @open_grades() == @next_grades
       and (grade.name, grade.shortest, grade.longest, grade.max_points)
         == (line.name, line.shortest, line.longest, line.max_points)
       and if line.price is some(price) {
         grade.price == price
       } else {
-        is_default_price(grade.price, old @next_grades, line.name)
+        is_default_price(grade.price, old @open_grades(), line.name)
       }
   }
 
   // Grades come best first, so a new one never outranks an earlier one unless the table prices it.
   claim if succeeds and command is :grade(line) and line.price is none {
-    (old @next_grades).any(earlier => earlier.name == line.name)
+    (old @open_grades()).any(earlier => earlier.name == line.name)
       or @next_grades.last() is some(grade)
-        and every earlier in old @next_grades { grade.price <= earlier.price }
+        and every earlier in old @open_grades() { grade.price <= earlier.price }
   }
 
   claim if succeeds and command is :roll(machine) {
