@@ -23,6 +23,7 @@
 16. Nothing is written outside the data folder, whatever a roll's name.
 17. A flaw that's rescored before any report has covered its start gives the same cuts, tickets and total as one that was sent with that severity.
 18. A `rescore` changes no other flaw, and no other line changes a flaw's severity.
+19. A roll has only the grades that were given for it, never those of a refused roll once the table has begun to give new ones.
 
 ## Other rules
 - The table stops the cloth when an answer is late, as README.md says. The server only knows the distance in the line that it's answering, so the lead has to cover the network's delay too.

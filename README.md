@@ -60,8 +60,10 @@ Each line is answered by any number of the first five below, and then by one of 
 | `total PIECES WASTE` | The lengths of all the roll's pieces and of its waste, after `end`. |
 | `resumed FLAWS LAST` | The roll has that many flaws, and LAST is its latest `at` or `end`, or 0. |
 | `ok` | The line is done. |
-| `refused REASON` | The line changed nothing: `no_grades`, `too_many_grades`, `no_roll`, `no_flaw`, `roll_running`, `moved_back`, `not_saving`, `name_taken`, `too_many_rolls`, `unknown_roll`, `no_ticket` or `too_late`. |
+| `refused REASON` | The line changed nothing, except that a `roll` ends its list of grades: `no_grades`, `too_many_grades`, `no_roll`, `no_flaw`, `roll_running`, `moved_back`, `not_saving`, `name_taken`, `too_many_rolls`, `unknown_roll`, `no_ticket` or `too_late`. |
 | `bye REASON` | The connection is closing, and its roll is lost unless it has a name: `bad_line`, `too_many_flaws`, `not_saved`, `idle`, `full` or `shutting_down`. The last three come unasked. |
+
+After a refused `roll`, whatever the reason, the first `grade` line starts a new list, even if other lines came between. The old grades then count for nothing: not for tickets, default prices or the 16 lines. Until then a `roll` still uses them, so a table can just try another name.
 
 A `cut` and its `ticket` are sent together. The table should act on a cut only once it has both, so that a lost connection leaves no piece without a ticket. It should also stop the cloth before it has moved LEAD past a report that's still unanswered, since the answer may hold a cut there.
 
@@ -107,6 +109,7 @@ These hold for every sequence of commands. The knife's place is taken from the r
 - No ticket changes without a `regrade`. A late flaw gets one for each ticket that it touches, and an `extend` for each that it newly touches. A `rescore` gets one for each that the flaw touches, unless the severity is the same. They come in order, and there are no others.
 - A grade has the price that the table gave, or else the default in NOTES.md. A new name's default is never above the price of an earlier grade.
 - A command is refused only when it's out of turn, names a flaw that the roll doesn't have, goes back or is over a quota, and with the reason that fits. It then changes nothing. A new roll inherits nothing from the last.
+- After a refused `roll`, the next `grade` starts a new list, whatever the reason and whatever lines come between. Only that list counts for the roll, its default prices and the 16 lines. A table with no roll keeps its grades through any refusal, and a named roll starts with just those.
 
 These hold for a named roll.
 - While a connection has the roll, a `flaw`, `extend`, `rescore`, `at` or `end` isn't accepted until the roll, as that line left it, has been saved to disk.

@@ -57,7 +57,10 @@ pub fn Desk.run(edit self, request: Request) -> Answer fails Refusal {
   @give_up_taken_roll()
   match request {
     :command(command) => @run_command(command)
-    :named_roll(machine, name) => @start(machine, name)
+    :named_roll(machine, name) => @start(machine, name) catch refusal {
+      @session.close_grades()  // Only a named roll can be refused while there are grades for it.
+      fail refusal
+    }
     :resume(name, standing) => @resume(name, standing)
     :tickets(name) => @list(name)
     :forget(name) => @forget(name)

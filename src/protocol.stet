@@ -66,7 +66,7 @@ pub data Resumption {
 // A roll's tickets as they now stand, and its totals if it has ended.
 pub data Listing { tickets: List<Ticket>, totals: Totals? }
 
-// Why a well-formed request wasn't done. It changed nothing, unless it's `not_saved`. After a flaw
+// Why a well-formed request wasn't done. It changed no roll, unless it's `not_saved`. After a flaw
 // has been turned away the connection can't go on, since the roll's grades would be wrong.
 pub table Refusal | ends_connection: Bool {
   too_many_grades | false

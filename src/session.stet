@@ -10,10 +10,12 @@ import ./roll { Machine, Roll, can_cut }
 
 pub type Session {
   next_grades: List<Grade> = [],
+  are_grades_closed: Bool = false,  // whether those were given for a roll that was refused
   running: Roll? = none,
   resumed_at: Position = 0,  // where the cloth stood when the running roll was resumed, if it was
 }
   claim @running is none or @next_grades.is_empty()
+  claim if @are_grades_closed { not @next_grades.is_empty() }
   claim if @running is some(roll) { not roll.has_ended } else { @resumed_at == 0 }
 
 pub fn Session.new() -> Session {
@@ -30,7 +32,12 @@ pub fn Session.roll(self) -> read Roll { @running else panic("no roll is running
 pub spec fn Session.grades(self) -> [Grade] { @next_grades }
 
 // The grades that another `grade` line would join.
-pub spec fn Session.open_grades(self) -> [Grade] { @next_grades }
+pub spec fn Session.open_grades(self) -> [Grade] {
+  if @are_grades_closed { [] } else { @next_grades }
+}
+
+// Keeps the grades for another try at their roll, until a `grade` line starts a new list.
+pub fn Session.close_grades(edit self) { @are_grades_closed = not @next_grades.is_empty() }
 
 // Why a command has to be refused, if it does. The quotas are README.md's, and not the code's.
 spec fn Session.due_refusal(self, command: Command) -> Refusal? {
@@ -247,6 +254,7 @@ pub fn Session.run(edit self, command: Command) -> Answer fails Refusal uses not
 
 fn Session.add_grade(edit self, line: GradeLine) -> Answer {
   if @running is not none { fail Refusal.roll_running }
+  if replace(edit @are_grades_closed, false) { @next_grades.clear() }
   if @next_grades.size >= max_grades { fail Refusal.too_many_grades }
   GradeLine { name, shortest, longest, max_points, .. } = line
   price = line.price else default_price(@next_grades, name)
@@ -258,6 +266,7 @@ fn Session.start_roll(edit self, machine: Machine) -> Answer {
   if @running is not none { fail Refusal.roll_running }
   if @next_grades.is_empty() { fail Refusal.no_grades }
   @running = Roll(machine, replace(edit @next_grades, []))
+  @are_grades_closed = false
   :done
 }
 
