@@ -28,7 +28,10 @@ fn whole_lines(reply: Reply) -> List<Text> {
 data Outcome { cuts: List<Int> = [], tickets: List<Text> = [], total: Text? = none }
 
 type Table {
-  name: Text,
+  id: Text,
+  name: Text,  // its roll's
+  setup: Text = setup,
+  has_roll: Bool = true,
   lines: List<Text>,  // all that it has to say after its `roll`
   done: Int = 0,      // how many of those it needn't send again
   distance: Int = 0,  // where its cloth stands
@@ -41,7 +44,7 @@ type Table {
 
 fn Table.start(name: Str, take lines: List<Text>) -> Table {
   expect send(name, ["{setup} {name}"]) == ["ok", "ok", "ok"]
-  Table { name, lines, connection: name, is_connected: true }
+  Table { id: name, name, lines, connection: name, is_connected: true }
 }
 
 fn distance_in(line: Str) -> Int? {
@@ -124,8 +127,41 @@ fn Table.say(edit self, lines: [Text]) -> List<Text> {
   whole_lines(reply)
 }
 
-// Sends some lines, or resumes, and hears what `arrives` leaves of the answers.
+fn Table.reconnect(edit self) {
+  @connections += 1
+  @connection = "{@id}-{@connections}"
+}
+
+fn Table.ask_for_roll(edit self, arrives: fn(List<Text>) -> List<Text>) {
+  var lines = "{@setup} {@name}".lines().map(line => "{line}")
+  if @is_connected {
+    lines = copy lines.last_items(1)
+  } else {
+    @reconnect()
+    if @connections > 1 {
+      answer = arrives(@say(["resume {@name} 0 0"]))
+      if answer != ["refused unknown_roll"] {
+        @has_roll = answer.has("ok")
+        @is_connected = @has_roll
+        return
+      }
+    }
+  }
+
+  match arrives(@say(lines)).get(lines.size - 1) {
+    some("ok") => @has_roll = true
+    some("refused name_taken") => @name += "+"
+    else => @is_connected = false
+  }
+}
+
+// Asks for its roll, sends some lines, or resumes, and hears what `arrives` leaves of the answers.
 fn Table.take_turn(edit self, size: Int, arrives: fn(List<Text>) -> List<Text>) {
+  if not @has_roll {
+    @ask_for_roll(arrives)
+    return
+  }
+
   if @is_connected {
     lines = @next_lines(size)
     @distance = max(@distance, lines.filter_map(distance_in).max() else 0)
@@ -136,8 +172,7 @@ fn Table.take_turn(edit self, size: Int, arrives: fn(List<Text>) -> List<Text>) 
     return
   }
 
-  @connections += 1
-  @connection = "{@name}-{@connections}"
+  @reconnect()
   heard = arrives(@say(["resume {@name} {@outcome.tickets.size} {@distance}"]))
   if @hear(heard) == 0 {
     @is_connected = false
@@ -162,7 +197,7 @@ fn Table.finish(edit self) {
 // What the lines give on a roll that has no name and no break.
 fn unbroken(lines: [Text]) -> Outcome {
   expect send("steady", [setup]) == ["ok", "ok", "ok"]
-  var table = Table { name: "", lines, connection: "steady", is_connected: true }
+  var table = Table { id: "steady", name: "", lines, connection: "steady", is_connected: true }
   table.finish()
   close("steady")
   expect table.outcome.total is not none
@@ -238,6 +273,25 @@ test "a table that resumes ends as one that never lost its connection" {
   })
 
   expect resumes > 100
+}
+
+// A table that has yet to ask for its roll.
+fn Table.wanting(id: Str, name: Str, opening: Str, take lines: List<Text>) -> Table {
+  Table { id, name, setup: opening, has_roll: false, lines }
+}
+
+test "a table that never heard that its name was taken leaves the other table's roll alone" {
+  lines: List<Text> = ["flaw 100 400 40", "end 600"]
+  with_server(() => {
+    var first = Table.wanting("first", "R5", "grade A 300 600 50\nroll 500 50 200", lines)
+    var second = Table.wanting("second", "R5", "grade A 300 600 2\nroll 500 50 200", lines)
+    first.take_turn(1, answers => copy answers)
+    second.take_turn(1, _ => [])
+    second.finish()
+    expect second.outcome == Outcome { tickets: ["0 600 waste 40"], total: "total 0 600" }
+    first.finish()
+    expect first.outcome == Outcome { tickets: ["0 600 A 40"], total: "total 600 0" }
+  })
 }
 
 // Had the rescore been saved too, the report that's sent again would have the flaw cut out.
