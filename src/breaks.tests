@@ -195,8 +195,8 @@ fn Table.finish(edit self) {
 }
 
 // What the lines give on a roll that has no name and no break.
-fn unbroken(lines: [Text]) -> Outcome {
-  expect send("steady", [setup]) == ["ok", "ok", "ok"]
+fn unbroken(lines: [Text], opening: Str = setup) -> Outcome {
+  expect send("steady", [opening]) == ["ok", "ok", "ok"]
   var table = Table { id: "steady", name: "", lines, connection: "steady", is_connected: true }
   table.finish()
   close("steady")
@@ -292,6 +292,63 @@ test "a table that never heard that its name was taken leaves the other table's 
     first.finish()
     expect first.outcome == Outcome { tickets: ["0 600 A 40"], total: "total 600 0" }
   })
+}
+
+// Each has a grade of its own, so a ticket shows whose roll it's from.
+fn rival_tables(edit rng: random.Rng, name: Str) -> List<Table> {
+  List.filled_by(3, i => {
+    opening = "grade T{i} 50 160 {rng.below(12)}\ngrade B{i} 50 110 12\nroll {gap} {lead} 40"
+    lines: List<Text> = ["flaw {rng.below(40)} 5 {rng.below(14)}", "at 40", "at 80", "end 120"]
+    Table.wanting("{name}-table-{i}", name, opening, lines)
+  })
+}
+
+fn Table.is_done(self) -> Bool { @outcome.total is not none }
+
+test "tables that want one name each end with their own roll, wherever the breaks fall" {
+  set_time_limit(120s)
+  var rng = random.new(each(0..5)), renamed = 0
+  with_server(() => {
+    for number in 0..20 {
+      var tables = rival_tables(edit rng, "R{number}")
+      while not tables.all(table => table.is_done()) {
+        edit table = tables[rng.below(tables.size)]
+        if table.is_done() { continue }
+        is_lost = rng.below(3) == 0
+        table.take_turn(1 + rng.below(2), answers => {
+          copy answers[..if is_lost { rng.below(answers.size + 1) } else { answers.size }]
+        })
+
+        expect table.connections < 1000
+        match rng.below(20) {
+          0 => {
+            if rng.below(2) == 0 { kill() } else { power_loss() }
+            start([])
+            for edit other in tables { other.is_connected = false }
+          }
+          1..=4 => {
+            close(table.connection)
+            table.is_connected = false
+          }
+          5..=8 => {
+            // The office frees a name, unless a table may still resume that roll.
+            name = "R{number}{"+".repeat(rng.below(3))}"
+            if not tables.any(each => each.name == name and each.has_roll and not each.is_done()) {
+              _ = send("office", ["forget {name}"])
+            }
+          }
+          else => {}
+        }
+      }
+
+      for table in tables {
+        expect table.outcome == unbroken(table.lines, table.setup)
+        if table.name != "R{number}" { renamed += 1 }
+      }
+    }
+  })
+
+  expect renamed > 20
 }
 
 // Had the rescore been saved too, the report that's sent again would have the flaw cut out.
