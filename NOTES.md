@@ -3,6 +3,7 @@
 ## Open questions about the spec
 - **May a table send a `rescore` while a repeated distance is unanswered?** The ticket has that report sent again after a break. If a later `rescore` was saved too, the report would then be planned with the new severity, and could order other cuts, against rule 12. So README.md has the table hold back a `rescore` meanwhile, as it does an `extend`. The server can't check that.
 - **What does a `rescore` do to tickets that are already out?** The ticket only speaks of later cuts. By rules 3, 4 and 11 they're corrected, up or down, each with a `regrade`. So a stretch that was ticketed as waste can become a piece.
+- **What keeps a table off another's roll once its own has been forgotten?** If the office forgets a roll while its table is in a break, another table can take the name, and the first one's `resume` then gets that roll, against rule 20. An empty roll that was left behind looks just like one whose table is about to resume. `resume` is to stay as it is, so README.md has the office forget a roll only once no table will resume it. The server can't check that. Names that are never used twice would rule it out.
 
 ## Rules that must always hold
 1. A cut is never ordered at a point that has already passed the knife.
@@ -24,6 +25,7 @@
 17. A flaw that's rescored before any report has covered its start gives the same cuts, tickets and total as one that was sent with that severity.
 18. A `rescore` changes no other flaw, and no other line changes a flaw's severity.
 19. A roll has only the grades that were given for it, never those of a refused roll once the table has begun to give new ones.
+20. A table that follows README.md never goes on with another table's roll, wherever the breaks fall.
 
 ## Other rules
 - The table stops the cloth when an answer is late, as README.md says. The server only knows the distance in the line that it's answering, so the lead has to cover the network's delay too.

@@ -74,7 +74,11 @@ A named roll outlives its connection and the server. A line that changes it is s
 
 A roll can be resumed after `bye too_many_flaws`, with one limit: **no ticket counts the flaw that was turned away,** so a piece that holds it may have too good a grade. The table has to leave it out, since it closes the connection each time.
 
-After a break, the table sends `resume` on a new connection. With every ticket as it now stands, the answer gives:
+The server can't tell tables apart, so **a table sends nothing after a named `roll` until it's answered, and resumes only a roll for which it got `ok`.** A report that it holds back meanwhile counts as unanswered, so it stops the cloth as above. If a break comes first, it sends the grades and the `roll` again on a new connection, and on `name_taken` picks another name. That has one limit: **it can leave an empty roll behind, for the office to forget.**
+
+The office should forget a roll, even an empty or ended one, only once no table will resume it. Otherwise another table could take the name, and that `resume` would get the other table's roll.
+
+After any later break, the table sends `resume` on a new connection. With every ticket as it now stands, the answer gives:
 1. `resumed FLAWS LAST`.
 2. A `regrade` for each of the first TICKETS tickets that has ever had one.
 3. Each later `ticket`, after its `cut` if it has one. Such a cut hasn't passed the knife, but may be closer to it than LEAD.
@@ -84,7 +88,6 @@ The table then repeats its unanswered lines, leaving out the flaws and reports t
 - An `extend` that the roll already has changes nothing. It gets `moved_back` if a later one was saved too.
 - A `rescore` that the roll already has changes nothing either, unless a later one of that flaw was saved too. It then brings the older severity back, with its regrades, until the later one is repeated. So repeat them all, in order.
 - LAST can't show whether an `at` arrived that repeated the distance before it, which is 0 at first. Send that one again, unless the roll has a later flaw or report, and send no `extend` or `rescore` while it's unanswered.
-- If the unanswered line was the `roll` itself, `unknown_roll` means that the grades and that line have to be sent again.
 
 A `resume` is refused with the first that fits of `not_saving`, `roll_running` if this connection has a roll, `unknown_roll`, `no_ticket` if the roll has fewer than TICKETS, `moved_back` if DISTANCE is below LAST, and `too_late` if a cut to be sent again is below DISTANCE − GAP. Otherwise it drops any grades given for a next roll. Unless the roll has ended, it now belongs to this connection, and any other that had it is left with no roll. An `at` or `end` that's more than LEAD below DISTANCE then gets `moved_back`.
 
@@ -139,6 +142,7 @@ The proofs leave three gaps.
 - That a connection keeps its roll from one line to the next, and that the first of two grades with the same price wins. An audit checks 500 random rolls from their lines alone, with their prices, refusals and regrades.
 - That tables don't disturb each other, though the compiler does check that running a command reaches nothing outside its session.
 - That a table which resumes ends with the same cuts, tickets and total as one with no break. That's on 200 rolls with late flaws and rescores, lost lines and answers, kills and power cuts, and on one with a simulated fault at each step of its saves.
+- That a table which follows this page never goes on with another table's roll. That's on 100 draws of three tables that want one name, with lost answers, kills, power cuts and an office that forgets rolls. The server can't check it.
 - That a ticket which was sent, or listed, outlasts those faults, and that a forgotten roll stays gone.
 - Which connection has a named roll, also when two act at once. Also saving a new roll, loading the right one, the other refusals for named rolls, what `tickets` lists, odd names, damaged files and the folder's lock.
 - Going on with an unnamed roll after a lost connection, the limits on a line's size and on positions, points and flaw numbers, timeouts, a full server and shutdown.

@@ -31,10 +31,10 @@ type Table {
   id: Text,
   name: Text,  // its roll's
   setup: Text = setup,
-  has_roll: Bool = true,
-  lines: List<Text>,  // all that it has to say after its `roll`
-  done: Int = 0,      // how many of those it needn't send again
-  distance: Int = 0,  // where its cloth stands
+  has_roll: Bool = true,  // whether its `roll` got `ok`
+  lines: List<Text>,      // all that it has to say after its `roll`
+  done: Int = 0,          // how many of those it needn't send again
+  distance: Int = 0,      // where its cloth stands
   connection: Text = "",
   connections: Int = 0,
   is_connected: Bool = false,
@@ -132,21 +132,10 @@ fn Table.reconnect(edit self) {
   @connection = "{@id}-{@connections}"
 }
 
+// Until its `roll` gets `ok`, a table sends nothing else, and never resumes.
 fn Table.ask_for_roll(edit self, arrives: fn(List<Text>) -> List<Text>) {
   var lines = "{@setup} {@name}".lines().map(line => "{line}")
-  if @is_connected {
-    lines = copy lines.last_items(1)
-  } else {
-    @reconnect()
-    if @connections > 1 {
-      answer = arrives(@say(["resume {@name} 0 0"]))
-      if answer != ["refused unknown_roll"] {
-        @has_roll = answer.has("ok")
-        @is_connected = @has_roll
-        return
-      }
-    }
-  }
+  if @is_connected { lines = copy lines.last_items(1) } else { @reconnect() }
 
   match arrives(@say(lines)).get(lines.size - 1) {
     some("ok") => @has_roll = true

@@ -137,6 +137,26 @@ test "whichever rolls are refused, a roll has just the grades that were given fo
   expect audit.rolls_ended > 15
 }
 
+test "a table that lost the answer to its roll asks again, and picks another name if it's taken" {
+  opening = "grade A 300 600 2\nroll 500 50 200 R5\n"
+  is_own = each(false, true)
+  with_server(() => {
+    if not is_own {
+      expect send("a", "grade A 300 600 50\nroll 500 50 200 R5\n") == "ok\nok\n"
+    }
+
+    _ = send("b", opening)
+    close("b")
+    expect send("b", opening) == "ok\nrefused name_taken\n"
+    expect send("b", "roll 500 50 200 R9\n{flawed_end}") == "ok\n{scrapped}"
+    if is_own {
+      expect send("office", "tickets R5\nforget R5\n") == "ok\nok\n"  // It was left behind, empty.
+    } else {
+      expect send("a", flawed_end) == sold_as_a
+    }
+  })
+}
+
 test "of tables that ask for one name at once, just one gets it" {
   with_server(() => {
     set_disk_fault(:slow(10ms))
