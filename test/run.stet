@@ -5,21 +5,27 @@ import settings
 import unix
 
 fn main() {
-  program = Env.get("PROGRAM") else panic("PROGRAM isn't set")
   port = settings.port("PORT") else panic("PORT isn't set")
-  command = exec.any_program(program, ["--listen", "127.0.0.1:{port}"])
+  with_server(port, [], () => {
+    check_largest_roll(port)
+    check_largest_extension(port)
+    check_largest_rescore(port)
+    check_largest_numbers(port)
+    check_flaw_quota(port)
+    check_backlog_holds_nobody_up(port)
+    check_cut_waits_for_no_later_line(port)
+    check_many_tables(port)
+  })
+}
+
+pub fn with_server<E>(port: net.Port, options: [Text], checks: fn() fails E) {
+  program = Env.get("PROGRAM") else panic("PROGRAM isn't set")
+  command = exec.any_program(program, ["--listen", "127.0.0.1:{port}"] + options)
   :started(server) = exec.start(command, exec.Start { output: :pipe, error: :inherit })
     else panic("the server didn't start")
   if Exec.stream(server, :output)?.next() is none { panic("the server didn't start") }
 
-  check_largest_roll(port)
-  check_largest_extension(port)
-  check_largest_rescore(port)
-  check_largest_numbers(port)
-  check_flaw_quota(port)
-  check_backlog_holds_nobody_up(port)
-  check_cut_waits_for_no_later_line(port)
-  check_many_tables(port)
+  checks()
 
   // On Windows, :term is a kill.
   stopped = exec.stop(server, :term, 10s)
@@ -144,14 +150,14 @@ fn start_largest_roll(port: net.Port) -> net.Conn {
   start_roll(port, grades + ["roll 5000 50 100"])
 }
 
-fn start_roll(port: net.Port, lines: [Text]) -> net.Conn {
+pub fn start_roll(port: net.Port, lines: [Text]) -> net.Conn {
   table = net.connect("127.0.0.1", port)
   if ask(table, lines) != "ok\n".repeat(lines.size) { panic("the roll didn't start") }
   table
 }
 
 // Sends lines in batches that fit the sockets' buffers, and returns all of the answers.
-fn ask(table: net.Conn, lines: [Text]) -> Text {
+pub fn ask(table: net.Conn, lines: [Text]) -> Text {
   var answers = ""
   for batch in lines.chunks(500) {
     send(table, batch)
