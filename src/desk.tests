@@ -7,7 +7,13 @@ import server/scenarios {
   wait, write_bytes, write_file,
 }
 import ./audit { Audit }
+import ./cloth { Flaw, max_roll_length }
+import ./grades as grading { Grade }
+import ./ledger { Ledger }
 import ./main
+import ./protocol { format_answer, parse_request }
+import ./roll { Roll }
+import ./talk
 
 with scenarios
 
@@ -441,4 +447,40 @@ test "10,000 rolls are kept, and no more" {
       expect send("c", "grade A 300 600 2\nroll 500 50 200\n{flawed_end}") == "ok\nok\n{scrapped}"
     },
   )
+}
+
+// No roll has more tickets: one for each centimeter, up to the last, which the roll's end will get.
+fn desk_with_most_tickets() -> Desk {
+  var ledger = Ledger(
+    [Grade { name: "A", shortest: 3000, longest: 6000, max_points: 8, price: 100 }],
+    [Flaw { from: 0, to: max_roll_length, severity: 99 }, Flaw { from: 0, to: 1, severity: 99 }],
+  )
+  for to in 1..max_roll_length { _ = ledger.issue(to) }
+  roll = Roll.restore(Machine { gap: 2, lead: 1, step: 1 }, ledger, max_roll_length, false)
+    else panic("not a roll")
+  var desk = Desk(none)
+  _ = desk.session.resume(roll, Standing { tickets: 499_999, distance: max_roll_length })
+  desk
+}
+
+test "the roll with the most tickets gets its longest answers within any connection's limits" {
+  set_time_limit(120s)
+  limits = each(talk.options.limits, talk.saving_options.limits)
+  sizes = tasks.isolated(limits: limits, () => {
+    var desk = desk_with_most_tickets(), sizes = List<Int>()
+    for line in [
+      "flaw 0 500000 1000000",
+      "extend 2 500000",
+      "rescore 1 1000000",
+      "at 500000",
+      "end 500000",
+    ] {
+      answer = desk.run(parse_request(line) else panic("a bad line"))
+      sizes.push(format_answer(answer).count("\n"))
+    }
+
+    sizes
+  })
+
+  expect sizes == [500_000, 499_999, 500_000, 1, 3]
 }
