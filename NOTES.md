@@ -26,6 +26,7 @@
 18. A `rescore` changes no other flaw, and no other line changes a flaw's severity.
 19. A roll has only the grades that were given for it, never those of a refused roll once the table has begun to give new ones.
 20. A table that follows README.md never goes on with another table's roll, wherever the breaks fall.
+21. A roll within the limits is never lost for the number of its tickets. One with no name gets the same answers with or without `--data`.
 
 ## Other rules
 - The table stops the cloth when an answer is late, as README.md says. The server only knows the distance in the line that it's answering, so the lead has to cover the network's delay too.

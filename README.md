@@ -69,6 +69,8 @@ A `cut` and its `ticket` are sent together. The table should act on a cut only o
 
 A roll can be 5 km long, with 16 grade lines, 20,000 flaws and a gap of 50 m. A flaw's NUMBER runs from 1 to 20,000, and an `extend` or `rescore` isn't another flaw. A grade's shortest piece is at least 50 cm, and its name has at most 32 bytes. Points and prices go up to 1,000,000, and a line up to 256 bytes. A report takes about 20 µs with a 5 m gap and three grades, and 1 to 3 ms at those limits.
 
+There's no limit on tickets, with or without `--data`. A roll with one for every centimeter takes about 150 MB, and a connection may use 256 MB.
+
 ## Named rolls
 A named roll outlives its connection and the server. A line that changes it is saved whole or not at all, and is answered only once it's on disk. If saving fails, the answer is `bye not_saved`. A roll's name is formed like a grade's, and 10,000 rolls can be kept.
 
@@ -130,7 +132,7 @@ These hold for every line that a connection reads.
 The proofs leave three gaps.
 - **Those four lines for named rolls are proved only in parts.** It's only tested that each acts on the right roll, with the numbers that were read, and that its answer is passed back unchanged.
 - **A reply may be slow.** Nothing is proved about how long it takes to work out or to arrive, so LEAD has to cover that.
-- **A reply may never come.** A panic outside the parser, or running out of memory, closes the connection with no `bye`, and a roll with no name is then lost. Without `--data`, a `rescore` across 125,000 tickets is known to run out of memory (see REVIEWS.md).
+- **A reply may never come.** A panic outside the parser, or running out of memory, closes the connection with no `bye`, and a roll with no name is then lost.
 
 ## What's only tested
 - That the cuts are good ones. The planner matches a search of all possible plans on small cases, and so do the cuts that are ordered along 200 small flawed rolls. On made-up rolls with the example's grades, a flaw every 8 m and 5 m in sight, it earns 92% of what knowing the whole roll would, and about 40% more than cutting every 30 m. With other grades on poor cloth, lost bets can make it earn less than fixed cuts.
@@ -146,6 +148,7 @@ The proofs leave three gaps.
 - That a ticket which was sent, or listed, outlasts those faults, and that a forgotten roll stays gone.
 - Which connection has a named roll, also when two act at once. Also saving a new roll, loading the right one, the other refusals for named rolls, what `tickets` lists, odd names, damaged files and the folder's lock.
 - Going on with an unnamed roll after a lost connection, the limits on a line's size and on positions, points and flaw numbers, timeouts, a full server and shutdown.
+- That a roll with a ticket for every centimeter gets its answers within a connection's memory, with or without `--data`. slow/many_tickets.stet, which is run by hand, also takes rolls of 125,000 and 339,551 tickets through the built server.
 - On real sockets: that a cut doesn't wait for a backlog of lines, the longest roll, an extension and a rescore across 10,000 tickets, and the largest numbers. On a real disk: the largest named rolls, resuming after `bye too_many_flaws`, and that a report takes less than three times as long among 10,000 rolls as alone.
 
 The planner's indexes and sums, and the sum of a ticket's points, are checked as the program runs. A failure would close only that table's connection.

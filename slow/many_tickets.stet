@@ -1,4 +1,4 @@
-// Runs unnamed rolls with very many tickets through the built server. It takes some minutes:
+// Runs unnamed rolls with very many tickets through the built server. It takes ten minutes:
 //
 //     stet build && PROGRAM=tmp/main PORT=9000 stet run slow/many_tickets.stet
 import net

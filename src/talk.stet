@@ -13,16 +13,13 @@ pub const options: listener.Options = listener.Options {
   read_timeout: 60s,
   files_per_connection: 0,
   memory_per_connection: 8 << 20,
-  limits: tasks.Limits { cpu: :per_slice(10s), memory: 32 << 20 },
+
+  // Any roll may have a ticket for every centimeter, and one answer may hold them all.
+  limits: tasks.Limits { cpu: :per_slice(10s), memory: 256 << 20 },
 }
 
-// A save opens the folder, the old file and the new one. A roll that was kept has to load again,
-// even if it has a ticket for every centimeter.
-pub const saving_options = listener.Options {
-  ..options,
-  files_per_connection: 3,
-  limits: tasks.Limits { ..options.limits, memory: 256 << 20 },
-}
+// A save opens the folder, the old file and the new one.
+pub const saving_options = listener.Options { ..options, files_per_connection: 3 }
 
 // What's sent for one line, and whether the connection closes after it.
 data Reply { text: Text, is_last: Bool }
