@@ -103,6 +103,14 @@ Each roll is one file, which every line replaces, with two syncs of the disk. So
 
 Other tables go on while a roll is loaded.
 
+## When a roll no longer matches its cloth
+A `resume` gets `too_late` once a cut that the table never heard of has passed the knife. And after a distance that's too large, such as `at 40000` for `at 400`, every true one gets `moved_back`. There's one way on for both:
+1. Open a new connection, give the grades again and start a new roll, under another name if it had one.
+2. Measure it from the last cut that was really made, or from the cloth's start if there was none.
+3. Before the first `at`, send that cloth's flaws again, each as far as it's known and at its latest severity, and one that lies across the cut from position 0. They're numbered from 1 again.
+
+That has one limit: **the old roll's tickets beyond that cut are void,** though `tickets` lists them until the roll is forgotten.
+
 ## What's proved
 These hold for every sequence of commands. The knife's place is taken from the report that's being answered, even if the cloth has moved on since.
 - Every cut is at least LEAD from the knife when it's first ordered, and in cloth that the table has seen. No cut is later moved or taken back.
@@ -147,7 +155,7 @@ The proofs leave three gaps.
 - That a table which follows this page never goes on with another table's roll. That's on 100 draws of three tables that want one name, with lost answers, kills, power cuts and an office that forgets rolls. The server can't check it.
 - That a ticket which was sent, or listed, outlasts those faults, and that a forgotten roll stays gone.
 - Which connection has a named roll, also when two act at once. Also saving a new roll, loading the right one, the other refusals for named rolls, what `tickets` lists, odd names, damaged files and the folder's lock.
-- Going on with an unnamed roll after a lost connection, the limits on a line's size and on positions, points and flaw numbers, timeouts, a full server and shutdown.
+- Going on with a new roll after `too_late`, a distance that's too large or an unnamed roll's lost connection. Also the limits on a line's size and on positions, points and flaw numbers, timeouts, a full server and shutdown.
 - That a roll with a ticket for every centimeter gets its answers within a connection's memory, with or without `--data`. slow/many_tickets.stet, which is run by hand, also takes rolls of 125,000 and 339,551 tickets through the built server.
 - On real sockets: that a cut doesn't wait for a backlog of lines, the longest roll, an extension and a rescore across 10,000 tickets, and the largest numbers. On a real disk: the largest named rolls, resuming after `bye too_many_flaws`, and that a report takes less than three times as long among 10,000 rolls as alone.
 
