@@ -1,8 +1,6 @@
 # Notes
 
 ## Open questions about the spec
-- **May a table send a `rescore` while a repeated distance is unanswered?** The ticket has that report sent again after a break. If a later `rescore` was saved too, the report would then be planned with the new severity, and could order other cuts, against rule 12. So README.md has the table hold back a `rescore` meanwhile, as it does an `extend`. The server can't check that.
-- **What does a `rescore` do to tickets that are already out?** The ticket only speaks of later cuts. By rules 3, 4 and 11 they're corrected, up or down, each with a `regrade`. So a stretch that was ticketed as waste can become a piece.
 - **What keeps a table off another's roll once its own has been forgotten?** If the office forgets a roll while its table is in a break, another table can take the name, and the first one's `resume` then gets that roll, against rule 20. An empty roll that was left behind looks just like one whose table is about to resume. `resume` is to stay as it is, so README.md has the office forget a roll only once no table will resume it. The server can't check that. Names that are never used twice would rule it out.
 
 ## Rules that must always hold
@@ -37,7 +35,8 @@
 - A roll's name is compared byte for byte, and like a grade's it can't be `waste`.
 - A named roll counts toward the 10,000 until it's forgotten, whether or not it has ended.
 - A line that got `bye not_saved` may still have been saved, as an unanswered one may. The answer to `resume` shows which.
-- LAST can't show whether a repeated distance arrived, so a resuming table sends that report again, as README.md says. It sends no `extend` or `rescore` while that report is unanswered.
+- LAST can't show whether a repeated distance arrived, so a resuming table sends that report again, as README.md says.
+- A table holds back an `extend` or a `rescore` while a repeated distance is unanswered, or that report could order other cuts when it's sent again. The server can't check that.
 - A roll that can't be read gets `bye not_saved` for `resume` and `tickets`, and the log says why. It keeps its name until it's forgotten.
 - A named roll can be resumed after `bye too_many_flaws`. The flaw that was turned away isn't among its FLAWS, and no ticket counts it.
 - A ticket has had a `regrade` once its line is saved, even if the answer never arrived or the points didn't change.
@@ -57,6 +56,7 @@
 - A strip of waste can be as short as 1 cm.
 - Flaws may come in any order, and may overlap. One that's sent twice counts twice, and one beyond the roll's end counts for nothing.
 - A late flaw gets a `regrade` for each ticket that it touches, even if only the points change, and a late `extend` for each that it newly touches. A flaw can't be reported, extended or rescored after `end`.
+- A `rescore` corrects the tickets that are already out, up or down, so a stretch that was ticketed as waste can become a piece.
 - A `rescore` gets a `regrade` for each ticket that its flaw touches, even if only the points change. One that repeats the flaw's severity changes nothing, and gets none.
 - For rules 7 and 9, a flaw whose severity changes after a report has covered its start is a late one. The cuts that were ordered or passed up by then stay so.
 - An `extend` is refused with the first of `no_roll`, `no_flaw` and `moved_back` that fits. It doesn't count toward a roll's 20,000 flaws.
