@@ -122,7 +122,7 @@ These hold for every sequence of commands. The knife's place is taken from the r
 - No ticket changes without a `regrade`. A late flaw gets one for each ticket that it touches, and an `extend` for each that it newly touches. A `rescore` gets one for each that the flaw touches, unless the severity is the same. They come in order, and there are no others.
 - A grade has the price that the table gave, or else the default in NOTES.md. A new name's default is never above the price of an earlier grade.
 - A command is refused only when it's out of turn, names a flaw that the roll doesn't have, goes back or is over a quota, and with the reason that fits. It then changes nothing. A new roll inherits nothing from the last.
-- After a refused `roll`, the next `grade` starts a new list, whatever the reason and whatever lines come between. Only that list counts for the roll, its default prices and the 16 lines. A table with no roll keeps its grades through any refusal, and a named roll starts with just those.
+- After a refused `roll`, the next `grade` starts a new list, whatever the reason and whatever lines come between. Only that list counts for the roll, its default prices and the 16 lines. A connection that has no named roll keeps its grades through any refusal, and a named roll starts with just those.
 
 These hold for a named roll.
 - While a connection has the roll, a `flaw`, `extend`, `rescore`, `at` or `end` isn't accepted until the roll, as that line left it, has been saved to disk.
