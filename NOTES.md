@@ -1,8 +1,5 @@
 # Notes
 
-## Open questions about the spec
-- **What keeps a table off another's roll once its own has been forgotten?** If the office forgets a roll while its table is in a break, another table can take the name, and the first one's `resume` then gets that roll, against rule 20. An empty roll that was left behind looks just like one whose table is about to resume. `resume` is to stay as it is, so README.md has the office forget a roll only once no table will resume it. The server can't check that. Names that are never used twice would rule it out.
-
 ## Rules that must always hold
 1. A cut is never ordered at a point that has already passed the knife.
 2. Pieces and waste add up to the roll's length, to the centimeter, with no gap and no overlap.
@@ -23,7 +20,7 @@
 17. A flaw that's rescored before any report has covered its start gives the same cuts, tickets and total as one that was sent with that severity.
 18. A `rescore` changes no other flaw, and no other line changes a flaw's severity.
 19. A roll has only the grades that were given for it, never those of a refused roll once the table has begun to give new ones.
-20. A table that follows README.md never goes on with another table's roll, wherever the breaks fall.
+20. A table that follows README.md never goes on with another table's roll, wherever the breaks fall. This rests on the office forgetting a roll only once no table will resume it.
 21. A roll within the limits is never lost for the number of its tickets. One with no name gets the same answers with or without `--data`.
 
 ## Other rules
