@@ -1,9 +1,9 @@
 // A table that does as README.md says, against the real main, with breaks wherever they may fall.
 import random
 import tasks
-import server/scenarios { Reply, close, kill, power_loss, set_disk_fault, start, wait, write_bytes }
-import ./audit { int }
-import ./main
+import server/scenarios { close, kill, power_loss, set_disk_fault, start, wait, write_bytes }
+import ./helpers/audit { int }
+import ./helpers/scene { send, with_server }
 
 with scenarios
 
@@ -11,18 +11,8 @@ const gap = 120
 const lead = 30
 const setup = "grade A 80 160 4\ngrade B 50 110 12\nroll {gap} {lead} 40"
 
-fn with_server(scene: fn()) {
-  scenarios.run(main.main, settings: ["--listen", "127.0.0.1:8090", "--data", "rolls"], scene)
-}
-
-fn send(connection: Str, lines: [Text]) -> List<Text> {
-  whole_lines(write_bytes(connection, "{lines.join("\n")}\n", 1s))
-}
-
-fn whole_lines(reply: Reply) -> List<Text> {
-  text = reply.bytes().utf8_lossy()
-  text.lines()[..text.count("\n")].map(line => "{line}")
-}
+// Leaves out a last line that broke off.
+fn whole_lines(text: Str) -> List<Text> { text.lines()[..text.count("\n")].map(line => "{line}") }
 
 // All that a table has to show for a roll.
 data Outcome { cuts: List<Int> = [], tickets: List<Text> = [], total: Text? = none }
@@ -43,7 +33,7 @@ type Table {
 }
 
 fn Table.start(name: Str, take lines: List<Text>) -> Table {
-  expect send(name, ["{setup} {name}"]) == ["ok", "ok", "ok"]
+  expect send(name, "{setup} {name}\n") == "ok\nok\nok\n"
   Table { id: name, name, lines, connection: name, is_connected: true }
 }
 
@@ -124,7 +114,7 @@ fn Table.skip_saved(edit self, flaws: Int, last: Int) {
 fn Table.say(edit self, lines: [Text]) -> List<Text> {
   reply = write_bytes(@connection, "{lines.join("\n")}\n", 1s)
   @is_connected = not reply.is_closed()
-  whole_lines(reply)
+  whole_lines(reply.bytes().utf8_lossy())
 }
 
 fn Table.reconnect(edit self) {
@@ -185,7 +175,7 @@ fn Table.finish(edit self) {
 
 // What the lines give on a roll that has no name and no break.
 fn unbroken(lines: [Text], opening: Str = setup) -> Outcome {
-  expect send("steady", [opening]) == ["ok", "ok", "ok"]
+  expect send("steady", "{opening}\n") == "ok\nok\nok\n"
   var table = Table { id: "steady", name: "", lines, connection: "steady", is_connected: true }
   table.finish()
   close("steady")
@@ -224,7 +214,7 @@ fn drawn_lines(edit rng: random.Rng) -> List<Text> {
 test "a table that resumes ends as one that never lost its connection" {
   set_time_limit(120s)
   var rng = random.new(each(0..10)), resumes = 0
-  with_server(() => {
+  with_server(is_saving: true, () => {
     for number in 0..20 {
       lines = drawn_lines(edit rng)
       var table = Table.start("R{number}", lines)
@@ -271,7 +261,7 @@ fn Table.wanting(id: Str, name: Str, opening: Str, take lines: List<Text>) -> Ta
 
 test "a table that never heard that its name was taken leaves the other table's roll alone" {
   lines: List<Text> = ["flaw 100 400 40", "end 600"]
-  with_server(() => {
+  with_server(is_saving: true, () => {
     var first = Table.wanting("first", "R5", "grade A 300 600 50\nroll 500 50 200", lines)
     var second = Table.wanting("second", "R5", "grade A 300 600 2\nroll 500 50 200", lines)
     first.take_turn(1, answers => copy answers)
@@ -297,7 +287,7 @@ fn Table.is_done(self) -> Bool { @outcome.total is not none }
 test "tables that want one name each end with their own roll, wherever the breaks fall" {
   set_time_limit(120s)
   var rng = random.new(each(0..5)), renamed = 0
-  with_server(() => {
+  with_server(is_saving: true, () => {
     for number in 0..20 {
       var tables = rival_tables(edit rng, "R{number}")
       while not tables.all(table => table.is_done()) {
@@ -323,7 +313,7 @@ test "tables that want one name each end with their own roll, wherever the break
             // The office frees a name, unless a table may still resume that roll.
             name = "R{number}{"+".repeat(rng.below(3))}"
             if not tables.any(each => each.name == name and each.has_roll and not each.is_done()) {
-              _ = send("office", ["forget {name}"])
+              _ = send("office", "forget {name}\n")
             }
           }
           else => {}
@@ -343,7 +333,7 @@ test "tables that want one name each end with their own roll, wherever the break
 // Had the rescore been saved too, the report that's sent again would have the flaw cut out.
 test "a rescore that waits for a repeated distance's answer changes no cut after a break" {
   lines: List<Text> = ["flaw 100 5 1", "at 180", "at 180", "rescore 1 99", "at 200", "end 240"]
-  with_server(() => {
+  with_server(is_saving: true, () => {
     var table = Table.start("R1", lines)
     table.take_turn(lines.size, _ => [])
     table.finish()
@@ -358,7 +348,7 @@ const short_roll: List<Text> = [
 
 test "whatever fails, a ticket that was sent stays, and the roll ends as it would have" {
   set_time_limit(120s)
-  with_server(() => {
+  with_server(is_saving: true, () => {
     expected = unbroken(short_roll)
     var table = Table.start("R1", short_roll)
     simulate(() => {
@@ -377,17 +367,17 @@ test "whatever fails, a ticket that was sent stays, and the roll ends as it woul
 }
 
 fn listed(connection: Str) -> List<Text> {
-  send(connection, ["tickets R1"])
+  whole_lines(send(connection, "tickets R1\n"))
     .filter(line => line.starts_with("ticket "))
     .map(line => line.words().list()[2..].join(" "))
 }
 
 test "a ticket that the office has seen outlasts a power cut, even if its line was never answered" {
-  with_server(() => {
+  with_server(is_saving: true, () => {
     _ = Table.start("R1", [])
     seen = simulate(
       () => tasks.all(
-        () => send("R1", ["end 100"]),
+        () => send("R1", "end 100\n"),
         () => {
           wait(2s)
           listed("office")
@@ -402,57 +392,60 @@ test "a ticket that the office has seen outlasts a power cut, even if its line w
 }
 
 test "whatever fails, a roll that was started stays, and one that was forgotten is gone" {
-  with_server(() => {
-    _ = send("a", ["{setup} old", "end 100"])
+  with_server(is_saving: true, () => {
+    _ = send("a", "{setup} old\nend 100\n")
     (started, forgotten) = simulate(() => {
-      (send("b", ["{setup} new"]), send("c", ["forget old"]) + send("d", ["forget old"]))
+      (
+        whole_lines(send("b", "{setup} new\n")),
+        whole_lines(send("c", "forget old\n")) + whole_lines(send("d", "forget old\n")),
+      )
     })
 
     power_loss()
     start([])
     if started.count(line => line == "ok") == 3 {
-      expect send("e", ["resume new 0 0"]) == ["resumed 0 0", "ok"]
+      expect send("e", "resume new 0 0\n") == "resumed 0 0\nok\n"
     }
 
     if forgotten.has("ok") or forgotten.has("refused unknown_roll") {
-      expect send("f", ["tickets old"]) == ["refused unknown_roll"]
+      expect send("f", "tickets old\n") == "refused unknown_roll\n"
     }
   })
 }
 
 test "a resume during a save has all that the old connection was told, and the last word" {
   delay = each(0ms, 5ms, 15ms, 25ms, 45ms)
-  with_server(() => {
+  with_server(is_saving: true, () => {
     _ = Table.start("R1", [])
     set_disk_fault(:slow(10ms))
     (first, second) = simulate(
       only: [],
       () => tasks.all(
-        () => send("R1", List.filled(3, "flaw 0 100 1")),
+        () => send("R1", "flaw 0 100 1\n".repeat(3)),
         () => {
           wait(delay)
-          send("b", ["resume R1 0 0", "end 100"])
+          send("b", "resume R1 0 0\nend 100\n")
         },
       ),
     )
 
-    flaws = first.count(line => line == "ok")
-    expect first[flaws..] == List.filled(3 - flaws, "refused no_roll")
-    expect second == ["resumed {flaws} 0", "ok", "ticket 1 0 100 A {flaws}", "total 100 0", "ok"]
+    flaws = first.count("ok\n")
+    expect first == "ok\n".repeat(flaws) + "refused no_roll\n".repeat(3 - flaws)
+    expect second == "resumed {flaws} 0\nok\nticket 1 0 100 A {flaws}\ntotal 100 0\nok\n"
     expect listed("office") == ["0 100 A {flaws}"]
   })
 }
 
 test "a roll is either forgotten or resumed, and never both" {
-  with_server(() => {
+  with_server(is_saving: true, () => {
     _ = Table.start("R1", [])
     close("R1")
     set_disk_fault(:slow(10ms))
     answers = simulate(only: [], () => {
-      tasks.all(() => send("a", ["resume R1 0 0"]), () => send("b", ["forget R1"]))
+      tasks.all(() => send("a", "resume R1 0 0\n"), () => send("b", "forget R1\n"))
     })
 
-    expect answers == (["resumed 0 0", "ok"], ["refused roll_running"])
-      or answers == (["refused unknown_roll"], ["ok"])
+    expect answers == ("resumed 0 0\nok\n", "refused roll_running\n")
+      or answers == ("refused unknown_roll\n", "ok\n")
   })
 }

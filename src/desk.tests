@@ -6,25 +6,16 @@ import server/scenarios {
   checkpoint, close, kill, power_loss, read_file, run_command, send_sigterm, set_disk_fault, start,
   wait, write_bytes, write_file,
 }
-import ./audit { Audit }
+import ./helpers/audit { Audit }
 import ./cloth { Flaw, max_roll_length }
 import ./grades as grading { Grade }
 import ./ledger { Ledger }
-import ./main
+import ./helpers/scene { send, with_server }
 import ./protocol { format_answer, parse_request }
 import ./roll { Roll }
 import ./talk
 
 with scenarios
-
-const settings: [Str] = ["--listen", "127.0.0.1:8090", "--data", "mill/rolls"]
-
-fn with_server(scene: fn()) { scenarios.run(main.main, settings: settings, scene) }
-
-// Sends text on the named connection, which stays open, and returns what arrives within a second.
-fn send(connection: Str, text: Str) -> Text {
-  write_bytes(connection, text, 1s).bytes().utf8_lossy()
-}
 
 const grades = "grade A 300 300 8\ngrade B 300 300 20\n"
 const two_tickets = "ticket 1 0 300 A 5\nticket 2 300 600 A 5\n"
@@ -57,7 +48,7 @@ fn interrupt(how: Break) {
 
 test "a named roll outlives its connection, however that ends" {
   how = each(Break.all)
-  with_server(() => {
+  with_server(is_saving: true, () => {
     open_roll("a")
     _ = send("a", "extend 1 301\nflaw 10 5 4\n")
     interrupt(how)
@@ -66,7 +57,7 @@ test "a named roll outlives its connection, however that ends" {
 }
 
 test "a roll's tickets can be listed while it runs, and have a total once it has ended" {
-  with_server(() => {
+  with_server(is_saving: true, () => {
     open_roll("a")
     expect send("a", "tickets R1\n") == "{two_tickets}ok\n"
     expect send("b", "tickets R1\ntickets R2\n") == "{two_tickets}ok\nrefused unknown_roll\n"
@@ -79,7 +70,7 @@ test "a roll's tickets can be listed while it runs, and have a total once it has
 }
 
 test "a name that's taken is refused after the other refusals, and the grades stay" {
-  with_server(() => {
+  with_server(is_saving: true, () => {
     open_roll("a")
     expect send("a", "roll 500 50 200 R1\n") == "refused roll_running\n"
     expect send("b", "roll 500 50 200 R1\n") == "refused no_grades\n"
@@ -97,7 +88,7 @@ const scrapped = "ok\nticket 1 0 600 waste 40\ntotal 0 600\nok\n"
 test "after a refused roll, new grades replace its own, and another name alone keeps them" {
   (next_roll, ending) =
     each(("grade A 300 600 2\nroll 500 50 200 R6\n", scrapped), ("roll 500 50 200 R7\n", sold_as_a))
-  with_server(() => {
+  with_server(is_saving: true, () => {
     open_roll("a")
     expect send("b", "grade A 300 600 50\nroll 500 50 200 R1\n") == "ok\nrefused name_taken\n"
     expect send("b", next_roll) == "ok\n".repeat(next_roll.count("\n"))
@@ -106,7 +97,7 @@ test "after a refused roll, new grades replace its own, and another name alone k
 }
 
 test "a refused roll's grades count toward neither the sixteen lines nor a default price" {
-  with_server(() => {
+  with_server(is_saving: true, () => {
     open_roll("a")
     expect send("b", "grade A 300 600 50\n".repeat(16)) == "ok\n".repeat(16)
     expect send("b", "roll 500 50 200 R1\nat 200\n") == "refused name_taken\nrefused no_roll\n"
@@ -134,7 +125,7 @@ fn undecided_lines(edit rng: random.Rng) -> List<Text> {
 test "whichever rolls are refused, a roll has just the grades that were given for it" {
   is_saving = each(true, false)
   var rng = random.new(each(0..4)), audit = Audit(is_saving)
-  scenarios.run(main.main, settings: settings[..if is_saving { 4 } else { 2 }], () => {
+  with_server(is_saving, () => {
     for _ in 0..600 {
       for line in undecided_lines(edit rng) { audit.check(line, send("a", "{line}\n")) }
     }
@@ -146,7 +137,7 @@ test "whichever rolls are refused, a roll has just the grades that were given fo
 test "a table that lost the answer to its roll asks again, and picks another name if it's taken" {
   opening = "grade A 300 600 2\nroll 500 50 200 R5\n"
   is_own = each(false, true)
-  with_server(() => {
+  with_server(is_saving: true, () => {
     if not is_own {
       expect send("a", "grade A 300 600 50\nroll 500 50 200 R5\n") == "ok\nok\n"
     }
@@ -164,7 +155,7 @@ test "a table that lost the answer to its roll asks again, and picks another nam
 }
 
 test "of tables that ask for one name at once, just one gets it" {
-  with_server(() => {
+  with_server(is_saving: true, () => {
     set_disk_fault(:slow(10ms))
     answers = simulate(only: [], () => tasks.map_index(3, i => {
       _ = send("table-{i}", grades)
@@ -177,7 +168,7 @@ test "of tables that ask for one name at once, just one gets it" {
 
 test "names that look alike, or like paths, are different rolls in the folder" {
   names: List<Text> = ["R1", "r1", "../R1", "..", "/", ".probe", "é".repeat(16)]
-  with_server(() => {
+  with_server(is_saving: true, () => {
     for i, name in names {
       _ = send("a", "{grades}roll 500 50 200 {name}\nend {i + 1}\n")
     }
@@ -194,14 +185,14 @@ test "names that look alike, or like paths, are different rolls in the folder" {
 
 test "without a data folder, the lines for named rolls are refused before all else" {
   line = each("roll 500 50 200 R1", "resume R1 0 0", "tickets R1", "forget R1")
-  scenarios.run(main.main, settings: ["--listen", "127.0.0.1:8090"], () => {
+  with_server(() => {
     expect send("a", "{line}\n") == "refused not_saving\n"
     expect send("a", "{grades}roll 500 50 200\n{line}\n") == "ok\nok\nok\nrefused not_saving\n"
   })
 }
 
 test "without a data folder, new grades replace those of a named roll" {
-  scenarios.run(main.main, settings: ["--listen", "127.0.0.1:8090"], () => {
+  with_server(() => {
     expect send("a", "grade A 300 600 50\nroll 500 50 200 R1\n") == "ok\nrefused not_saving\n"
     expect send("a", "grade A 300 600 2\nroll 500 50 200\n") == "ok\nok\n"
     expect send("a", flawed_end) == scrapped
@@ -210,7 +201,7 @@ test "without a data folder, new grades replace those of a named roll" {
 
 test "a folder that's unusable, or that another server has, stops the server" {
   folder = each("mill/rolls", "a-file", "a-file/rolls")
-  with_server(() => {
+  with_server(is_saving: true, () => {
     write_file("a-file", "")
     expect run_command("--listen 127.0.0.1:8091 --data {folder}").exit_code == 1
     open_roll("a")
@@ -218,7 +209,7 @@ test "a folder that's unusable, or that another server has, stops the server" {
 }
 
 test "a line that can't be saved gets no cut, and a roll without a name goes on" {
-  with_server(() => {
+  with_server(is_saving: true, () => {
     open_roll("a")
     set_disk_fault(:full)
     reply = write_bytes("a", "at 1200\nat 1400\n", 1s)
@@ -232,7 +223,7 @@ test "a line that can't be saved gets no cut, and a roll without a name goes on"
 }
 
 test "a damaged roll isn't taken for an unknown one" {
-  with_server(() => {
+  with_server(is_saving: true, () => {
     open_roll("a")
     write_file("mill/rolls/5231.roll", "not a roll")
     since = checkpoint()
@@ -249,7 +240,7 @@ const second_cut_again = "resumed 2 1000\ncut 600\nticket 2 300 600 A 5\nok\n"
 
 test "a table that resumes hears what it missed, and goes on" {
   how = each(Break.all)
-  with_server(() => {
+  with_server(is_saving: true, () => {
     open_roll("a")
     interrupt(how)
     expect send("a", "resume R1 1 1040\n") == second_cut_again
@@ -260,7 +251,7 @@ test "a table that resumes hears what it missed, and goes on" {
 
 test "after a crash, tickets come as they now stand, and can still be corrected" {
   (tickets, missed) = each((2, "regrade 2 300 600 B 10\n"), (1, "cut 600\nticket 2 300 600 B 10\n"))
-  with_server(() => {
+  with_server(is_saving: true, () => {
     open_roll("a")
     _ = send("a", "extend 1 301\n")
     interrupt(:crash)
@@ -273,7 +264,7 @@ test "after a crash, tickets come as they now stand, and can still be corrected"
 test "a rescore is kept, however the connection ends" {
   how = each(Break.all)
   opening = "grade A 300 600 8\ngrade B 300 600 20\nroll 500 50 200 R1\nat 200\n"
-  with_server(() => {
+  with_server(is_saving: true, () => {
     expect send("a", "{opening}flaw 350 10 99\nat 400\nrescore 1 4\n") == "ok\n".repeat(7)
     interrupt(how)
     expect send("a", "resume R1 0 400\n") == "resumed 1 400\nok\n"
@@ -284,7 +275,7 @@ test "a rescore is kept, however the connection ends" {
 }
 
 test "a table that missed a rescore's regrade hears it when it resumes" {
-  with_server(() => {
+  with_server(is_saving: true, () => {
     open_roll("a")
     _ = send("a", "rescore 1 99\n")
     interrupt(:crash)
@@ -294,7 +285,7 @@ test "a table that missed a rescore's regrade hears it when it resumes" {
 }
 
 test "a resume that doesn't fit the roll is refused, and so is a report far behind it" {
-  with_server(() => {
+  with_server(is_saving: true, () => {
     open_roll("a")
     close("a")
     expect send("a", "resume R2 0 0\n") == "refused unknown_roll\n"
@@ -312,7 +303,7 @@ test "a resume that doesn't fit the roll is refused, and so is a report far behi
 }
 
 test "after too_late, a table goes on with a new roll from the last cut that was made" {
-  with_server(() => {
+  with_server(is_saving: true, () => {
     expect send("a", "grade A 300 600 8\nroll 500 50 200 T1\n") == "ok\nok\n"
     expect send("a", "flaw 900 10 3\nat 200\nat 400\nat 600\nat 800\n") == "ok\n".repeat(5)
     expect send("a", "at 1000\n") == "cut 600\nticket 1 0 600 A 0\nok\n"  // This is lost.
@@ -330,7 +321,7 @@ test "after too_late, a table goes on with a new roll from the last cut that was
 
 test "after a distance that's too large, a table goes on with a new roll from its last real cut" {
   (first, second) = each(("", ""), ("T1", "T2"))
-  with_server(() => {
+  with_server(is_saving: true, () => {
     expect send("a", "grade A 300 600 8\nroll 500 50 200 {first}\n") == "ok\nok\n"
     expect send("a", "flaw 900 10 3\nat 1000\n") == "ok\ncut 600\nticket 1 0 600 A 0\nok\n"
     expect send("a", "at 120000\n") == "cut 119550\nticket 2 600 119550 waste 3\nok\n"
@@ -345,7 +336,7 @@ test "after a distance that's too large, a table goes on with a new roll from it
 }
 
 test "a resume takes the roll from a connection that still looks alive" {
-  with_server(() => {
+  with_server(is_saving: true, () => {
     open_roll("a")
     expect send("b", "tickets R1\nforget R1\n") == "{two_tickets}ok\nrefused roll_running\n"
     expect send("b", "resume R1 2 1000\n") == "resumed 2 1000\nok\n"
@@ -361,7 +352,7 @@ test "a resume takes the roll from a connection that still looks alive" {
 }
 
 test "a refused resume takes no roll and drops no grades, and one that's accepted drops them" {
-  with_server(() => {
+  with_server(is_saving: true, () => {
     open_roll("a")
     expect send("b", "{grades}resume R1 3 1000\nroll 500 50 200\n")
       == "ok\nok\nrefused no_ticket\nok\n"
@@ -374,7 +365,7 @@ test "a refused resume takes no roll and drops no grades, and one that's accepte
 }
 
 test "a roll that has ended is sent again, but doesn't run" {
-  with_server(() => {
+  with_server(is_saving: true, () => {
     open_roll("a")
     _ = send("a", "end 1200\n")
     interrupt(:shutdown)
@@ -402,7 +393,7 @@ fn report_past_holes(from: Int, to: Int) -> Text {
 }
 
 test "a roll that's resumed straight after waste doesn't bet" {
-  with_server(() => {
+  with_server(is_saving: true, () => {
     _ = send("a", "grade L 6000 6000 8 100\ngrade S 3000 3000 8 75\nroll 500 50 200 R2\n")
     expect report_past_holes(0, 5400) == "cut 5010\nticket 1 0 5010 waste 99\n"
     interrupt(:crash)
@@ -414,7 +405,7 @@ test "a roll that's resumed straight after waste doesn't bet" {
 }
 
 test "a roll that's forgotten frees its name, and leaves nothing to the next" {
-  with_server(() => {
+  with_server(is_saving: true, () => {
     open_roll("a")
     _ = send("a", "end 1200\n")
     interrupt(:shutdown)
@@ -430,7 +421,7 @@ test "a roll that's forgotten frees its name, and leaves nothing to the next" {
 
 test "a roll can be forgotten for good once its connection has ended" {
   how = each(Break.all)
-  with_server(() => {
+  with_server(is_saving: true, () => {
     open_roll("a")
     interrupt(how)
     expect send("a", "forget R1\n") == "ok\n"
@@ -441,7 +432,7 @@ test "a roll can be forgotten for good once its connection has ended" {
 
 test "a connection that was told goodbye no longer has its roll, though it's still open" {
   line = each("nonsense", "x".repeat(300))
-  with_server(() => {
+  with_server(is_saving: true, () => {
     open_roll("a")
     expect send("a", "{line}\n") == "bye bad_line\n"
     expect send("b", "forget R1\n") == "ok\n"
@@ -450,36 +441,31 @@ test "a connection that was told goodbye no longer has its roll, though it's sti
 
 test "10,000 rolls are kept, and no more" {
   paths = List.filled_by(9998, i => "mill/rolls/{codec.hex("old-{i}")}.roll") + ["mill/rolls/notes"]
-  scenarios.run(
-    main.main,
-    settings: settings,
-    files: paths.map(path => (path[..], "".bytes)),
-    () => {
-      open_roll("a")
+  with_server(is_saving: true, files: paths.map(path => (path[..], "".bytes)), () => {
+    open_roll("a")
 
-      // A roll that wasn't saved takes no place.
-      set_disk_fault(:full)
-      expect send("b", "{grades}roll 500 50 200 lost\n") == "ok\nok\nbye not_saved\n"
+    // A roll that wasn't saved takes no place.
+    set_disk_fault(:full)
+    expect send("b", "{grades}roll 500 50 200 lost\n") == "ok\nok\nbye not_saved\n"
 
-      set_disk_fault(:slow(10ms))
-      answers = tasks.map_index(2, i => {
-        _ = send("table-{i}", grades)
-        send("table-{i}", "roll 500 50 200 new-{i}\n")
-      })
+    set_disk_fault(:slow(10ms))
+    answers = tasks.map_index(2, i => {
+      _ = send("table-{i}", grades)
+      send("table-{i}", "roll 500 50 200 new-{i}\n")
+    })
 
-      expect answers.sorted() == ["ok\n", "refused too_many_rolls\n"]
+    expect answers.sorted() == ["ok\n", "refused too_many_rolls\n"]
 
-      set_disk_fault(:ok)
-      interrupt(:crash)
-      expect send("a", "{grades}roll 500 50 200 R1\nroll 500 50 200 R2\n")
-        == "ok\nok\nrefused name_taken\nrefused too_many_rolls\n"
-      expect send("a", "forget old-7\nroll 500 50 200 R2\n") == "ok\nok\n"
+    set_disk_fault(:ok)
+    interrupt(:crash)
+    expect send("a", "{grades}roll 500 50 200 R1\nroll 500 50 200 R2\n")
+      == "ok\nok\nrefused name_taken\nrefused too_many_rolls\n"
+    expect send("a", "forget old-7\nroll 500 50 200 R2\n") == "ok\nok\n"
 
-      // A roll that finds no place leaves no grades among the next one's.
-      expect send("c", "grade A 300 600 50\nroll 500 50 200 R3\n") == "ok\nrefused too_many_rolls\n"
-      expect send("c", "grade A 300 600 2\nroll 500 50 200\n{flawed_end}") == "ok\nok\n{scrapped}"
-    },
-  )
+    // A roll that finds no place leaves no grades among the next one's.
+    expect send("c", "grade A 300 600 50\nroll 500 50 200 R3\n") == "ok\nrefused too_many_rolls\n"
+    expect send("c", "grade A 300 600 2\nroll 500 50 200\n{flawed_end}") == "ok\nok\n{scrapped}"
+  })
 }
 
 // No roll has more tickets: one for each centimeter, up to the last, which the roll's end will get.

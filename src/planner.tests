@@ -1,5 +1,5 @@
 import random
-import ./model { model_cuts }
+import ./helpers/model { model_cuts }
 
 const first = Grade { name: "A", shortest: 300, longest: 600, max_points: 4, price: 100 }
 const second = Grade { name: "B", shortest: 200, longest: 600, max_points: 10, price: 75 }

@@ -1,5 +1,5 @@
 import random
-import ./model { model_choice, model_cuts, model_loss }
+import ./helpers/model { model_choice, model_cuts, model_loss }
 
 const first = Grade { name: "A", shortest: 3000, longest: 6000, max_points: 8, price: 100 }
 const second = Grade { name: "B", shortest: 1500, longest: 6000, max_points: 20, price: 75 }

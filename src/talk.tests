@@ -1,5 +1,5 @@
 import random
-import ./audit { Audit, int }
+import ./helpers/audit { Audit, int }
 
 const out_of_turn: List<Text> = ["grade G0 50 60 1", "roll 90 9 9"]
 

@@ -1,7 +1,7 @@
 // The slow model tries every set of cuts, and shares no code with the planner.
-import ./cloth { Flaw }
-import ./grades { Grade }
-import ./planner { View }
+import ../cloth { Flaw }
+import ../grades { Grade }
+import ../planner { View }
 
 // What a centimeter of the stretch sells for, which is 0 for waste.
 fn model_price(grades: [Grade], flaws: [Flaw], from: Int, to: Int, may_grow: Bool) -> Int {
