@@ -2,11 +2,10 @@
 //
 //     stet build && PROGRAM=tmp/main PORT=9000 stet run slow/many_tickets.stet
 import net
-import settings
-import /test/run { ask, start_roll, with_server }
+import /test/server { ask, free_port, start_roll, with_server }
 
 fn main() {
-  port = settings.port("PORT") else panic("PORT isn't set")
+  port = free_port()
   with_server(port, ["--data", "tmp/many_tickets"], () => check_false_alarm(port))
   with_server(port, [], () => {
     check_false_alarm(port)

@@ -1,11 +1,9 @@
 // Runs the built server on real sockets, at the largest sizes that it allows.
-import exec
 import net
-import settings
-import unix
+import ./server { ask, free_port, receive, send, start_roll, with_server }
 
 fn main() {
-  port = settings.port("PORT") else panic("PORT isn't set")
+  port = free_port()
   with_server(port, [], () => {
     check_largest_roll(port)
     check_largest_extension(port)
@@ -16,22 +14,6 @@ fn main() {
     check_cut_waits_for_no_later_line(port)
     check_many_tables(port)
   })
-}
-
-pub fn with_server<E>(port: net.Port, options: [Text], checks: fn() fails E) {
-  program = Env.get("PROGRAM") else panic("PROGRAM isn't set")
-  command = exec.any_program(program, ["--listen", "127.0.0.1:{port}"] + options)
-  :started(server) = exec.start(command, exec.Start { output: :pipe, error: :inherit })
-    else panic("the server didn't start")
-  if Exec.stream(server, :output)?.next() is none { panic("the server didn't start") }
-
-  checks()
-
-  // On Windows, :term is a kill.
-  stopped = exec.stop(server, :term, 10s)
-  if stopped is not :exited(0) and Process.system() is not :windows {
-    panic("the server didn't stop cleanly")
-  }
 }
 
 // The longest roll, with the widest gap, the most grades and flaws, and the shortest pieces.
@@ -148,34 +130,4 @@ fn start_usual_roll(port: net.Port) -> net.Conn {
 fn start_largest_roll(port: net.Port) -> net.Conn {
   grades = List.filled_by(16, i => "grade {"{i}".pad_start(32, 'G')} 50 {99 + i} {3 + i}")
   start_roll(port, grades + ["roll 5000 50 100"])
-}
-
-pub fn start_roll(port: net.Port, lines: [Text]) -> net.Conn {
-  table = net.connect("127.0.0.1", port)
-  if ask(table, lines) != "ok\n".repeat(lines.size) { panic("the roll didn't start") }
-  table
-}
-
-// Sends lines in batches that fit the sockets' buffers, and returns all of the answers.
-pub fn ask(table: net.Conn, lines: [Text]) -> Text {
-  var answers = ""
-  for batch in lines.chunks(500) {
-    send(table, batch)
-    answers += receive(table, batch.size)
-  }
-
-  answers
-}
-
-fn send(table: net.Conn, lines: [Text]) { table.add("{lines.join("\n")}\n".bytes) }
-
-fn receive(table: net.Conn, answers: Int) -> Text {
-  var text = ""
-  while text.count("ok\n") + text.count("bye ") + text.count("refused ") < answers
-      or not text.ends_with("\n") {
-    text += (table.next()
-      else panic("the server hung up after: {text.last_bytes(80)}")).utf8_lossy()
-  }
-
-  text
 }
