@@ -17,7 +17,7 @@ fn whole_lines(text: Str) -> List<Text> { text.lines()[..text.count("\n")].map(l
 // All that a table has to show for a roll.
 data Outcome { cuts: List<Int> = [], tickets: List<Text> = [], total: Text? = none }
 
-type Table {
+type ResumingTable {
   id: Text,
   name: Text,  // its roll's
   setup: Text = setup,
@@ -32,9 +32,9 @@ type Table {
   outcome: Outcome = Outcome {},
 }
 
-fn Table.start(name: Str, take lines: List<Text>) -> Table {
+fn ResumingTable.start(name: Str, take lines: List<Text>) -> ResumingTable {
   expect send(name, "{setup} {name}\n") == "ok\nok\nok\n"
-  Table { id: name, name, lines, connection: name, is_connected: true }
+  ResumingTable { id: name, name, lines, connection: name, is_connected: true }
 }
 
 fn distance_in(line: Str) -> Int? {
@@ -45,13 +45,13 @@ fn distance_in(line: Str) -> Int? {
 fn changes_flaw(line: Str) -> Bool { line.starts_with("extend ") or line.starts_with("rescore ") }
 
 // A roll starts at 0, so even its first `at 0` is a repeat.
-fn Table.repeats_distance(self, index: Int) -> Bool {
+fn ResumingTable.repeats_distance(self, index: Int) -> Bool {
   distance = distance_in(@lines[index]) else return false
   distance == 0 or @lines[..index].any(line => distance_in(line) == distance)
 }
 
 // Up to `size` lines that can be sent without waiting for an answer.
-fn Table.next_lines(self, size: Int) -> List<Text> {
+fn ResumingTable.next_lines(self, size: Int) -> List<Text> {
   var lines = List<Text>(), is_repeating = false
   for index in @done..min(@done + size, @lines.size) {
     line = @lines[index]
@@ -65,12 +65,12 @@ fn Table.next_lines(self, size: Int) -> List<Text> {
 }
 
 // The cloth stops a lead past the first report that's unanswered.
-fn Table.stops_at(self) -> Int {
+fn ResumingTable.stops_at(self) -> Int {
   (@lines[@done..].filter_map(distance_in).first() else panic("no report is left")) + lead
 }
 
 // Takes in what arrived, and returns how many answers were whole.
-fn Table.hear(edit self, lines: [Text]) -> Int {
+fn ResumingTable.hear(edit self, lines: [Text]) -> Int {
   var answers = 0
   for i, line in lines {
     match line.words().list() {
@@ -96,7 +96,7 @@ fn Table.hear(edit self, lines: [Text]) -> Int {
 }
 
 // Counts as done the lines up to the last flaw or report that the roll is sure to have.
-fn Table.skip_saved(edit self, flaws: Int, last: Int) {
+fn ResumingTable.skip_saved(edit self, flaws: Int, last: Int) {
   var number = 0
   for index, line in @lines {
     if line.starts_with("flaw ") { number += 1 }
@@ -111,19 +111,19 @@ fn Table.skip_saved(edit self, flaws: Int, last: Int) {
 }
 
 // A scene would open a new connection in place of a closed one, so the table has to notice.
-fn Table.say(edit self, lines: [Text]) -> List<Text> {
+fn ResumingTable.say(edit self, lines: [Text]) -> List<Text> {
   reply = write_bytes(@connection, "{lines.join("\n")}\n", 1s)
   @is_connected = not reply.is_closed()
   whole_lines(reply.bytes().utf8_lossy())
 }
 
-fn Table.reconnect(edit self) {
+fn ResumingTable.reconnect(edit self) {
   @connections += 1
   @connection = "{@id}-{@connections}"
 }
 
 // Until its `roll` gets `ok`, a table sends nothing else, and never resumes.
-fn Table.ask_for_roll(edit self, arrives: fn(List<Text>) -> List<Text>) {
+fn ResumingTable.ask_for_roll(edit self, arrives: fn(List<Text>) -> List<Text>) {
   var lines = "{@setup} {@name}".lines().map(line => "{line}")
   if @is_connected { lines = copy lines.last_items(1) } else { @reconnect() }
 
@@ -135,7 +135,7 @@ fn Table.ask_for_roll(edit self, arrives: fn(List<Text>) -> List<Text>) {
 }
 
 // Asks for its roll, sends some lines, or resumes, and hears what `arrives` leaves of the answers.
-fn Table.take_turn(edit self, size: Int, arrives: fn(List<Text>) -> List<Text>) {
+fn ResumingTable.take_turn(edit self, size: Int, arrives: fn(List<Text>) -> List<Text>) {
   if not @has_roll {
     @ask_for_roll(arrives)
     return
@@ -167,19 +167,37 @@ fn Table.take_turn(edit self, size: Int, arrives: fn(List<Text>) -> List<Text>) 
   }
 }
 
-fn Table.finish(edit self) {
+// If the answers are lost, they break off at a random line.
+fn ResumingTable.take_risky_turn(edit self, size: Int, is_lost: Bool, edit rng: random.Rng) {
+  @take_turn(size, answers => {
+    copy answers[..if is_lost { rng.below(answers.size + 1) } else { answers.size }]
+  })
+
+  expect @connections < 1000  // It isn't being turned away for good.
+}
+
+fn ResumingTable.is_done(self) -> Bool { @outcome.total is not none }
+
+fn ResumingTable.finish(edit self) {
   for _ in 0..@lines.size + 3 {
-    if @outcome.total is none { @take_turn(1, lines => copy lines) }
+    if not @is_done() { @take_turn(1, lines => copy lines) }
   }
 }
 
 // What the lines give on a roll that has no name and no break.
 fn unbroken(lines: [Text], opening: Str = setup) -> Outcome {
   expect send("steady", "{opening}\n") == "ok\nok\nok\n"
-  var table = Table { id: "steady", name: "", lines, connection: "steady", is_connected: true }
+  var table = ResumingTable {
+    id: "steady",
+    name: "",
+    lines,
+    connection: "steady",
+    is_connected: true,
+  }
+
   table.finish()
   close("steady")
-  expect table.outcome.total is not none
+  expect table.is_done()
   table.outcome
 }
 
@@ -217,17 +235,13 @@ test "a table that resumes ends as one that never lost its connection" {
   with_server(is_saving: true, () => {
     for number in 0..20 {
       lines = drawn_lines(edit rng)
-      var table = Table.start("R{number}", lines)
+      var table = ResumingTable.start("R{number}", lines)
       table.repeats_saved_changes = number % 2 == 1
-      while table.outcome.total is none {
+      while not table.is_done() {
         size = 1 + rng.below(4)
         is_lost = rng.below(3) == 0
-        table.take_turn(size, answers => {
-          copy answers[..if is_lost { rng.below(answers.size + 1) } else { answers.size }]
-        })
-
-        expect table.connections < 1000  // It isn't being turned away for good.
-        if not is_lost or table.outcome.total is not none { continue }
+        table.take_risky_turn(size, is_lost, edit rng)
+        if not is_lost or table.is_done() { continue }
 
         // More lines may have been lost on their way, and the cloth runs on as far as it may.
         table.is_connected = false
@@ -255,15 +269,20 @@ test "a table that resumes ends as one that never lost its connection" {
 }
 
 // A table that has yet to ask for its roll.
-fn Table.wanting(id: Str, name: Str, opening: Str, take lines: List<Text>) -> Table {
-  Table { id, name, setup: opening, has_roll: false, lines }
+fn ResumingTable.wanting(
+  id: Str,
+  name: Str,
+  opening: Str,
+  take lines: List<Text>,
+) -> ResumingTable {
+  ResumingTable { id, name, setup: opening, has_roll: false, lines }
 }
 
 test "a table that never heard that its name was taken leaves the other table's roll alone" {
   lines: List<Text> = ["flaw 100 400 40", "end 600"]
   with_server(is_saving: true, () => {
-    var first = Table.wanting("first", "R5", "grade A 300 600 50\nroll 500 50 200", lines)
-    var second = Table.wanting("second", "R5", "grade A 300 600 2\nroll 500 50 200", lines)
+    var first = ResumingTable.wanting("first", "R5", "grade A 300 600 50\nroll 500 50 200", lines)
+    var second = ResumingTable.wanting("second", "R5", "grade A 300 600 2\nroll 500 50 200", lines)
     first.take_turn(1, answers => copy answers)
     second.take_turn(1, _ => [])
     second.finish()
@@ -274,15 +293,13 @@ test "a table that never heard that its name was taken leaves the other table's 
 }
 
 // Each has a grade of its own, so a ticket shows whose roll it's from.
-fn rival_tables(edit rng: random.Rng, name: Str) -> List<Table> {
+fn rival_tables(edit rng: random.Rng, name: Str) -> List<ResumingTable> {
   List.filled_by(3, i => {
     opening = "grade T{i} 50 160 {rng.below(12)}\ngrade B{i} 50 110 12\nroll {gap} {lead} 40"
     lines: List<Text> = ["flaw {rng.below(40)} 5 {rng.below(14)}", "at 40", "at 80", "end 120"]
-    Table.wanting("{name}-table-{i}", name, opening, lines)
+    ResumingTable.wanting("{name}-table-{i}", name, opening, lines)
   })
 }
-
-fn Table.is_done(self) -> Bool { @outcome.total is not none }
 
 test "tables that want one name each end with their own roll, wherever the breaks fall" {
   set_time_limit(120s)
@@ -294,11 +311,7 @@ test "tables that want one name each end with their own roll, wherever the break
         edit table = tables[rng.below(tables.size)]
         if table.is_done() { continue }
         is_lost = rng.below(3) == 0
-        table.take_turn(1 + rng.below(2), answers => {
-          copy answers[..if is_lost { rng.below(answers.size + 1) } else { answers.size }]
-        })
-
-        expect table.connections < 1000
+        table.take_risky_turn(1 + rng.below(2), is_lost, edit rng)
         match rng.below(20) {
           0 => {
             if rng.below(2) == 0 { kill() } else { power_loss() }
@@ -334,7 +347,7 @@ test "tables that want one name each end with their own roll, wherever the break
 test "a rescore that waits for a repeated distance's answer changes no cut after a break" {
   lines: List<Text> = ["flaw 100 5 1", "at 180", "at 180", "rescore 1 99", "at 200", "end 240"]
   with_server(is_saving: true, () => {
-    var table = Table.start("R1", lines)
+    var table = ResumingTable.start("R1", lines)
     table.take_turn(lines.size, _ => [])
     table.finish()
     expect table.outcome == unbroken(lines)
@@ -350,10 +363,10 @@ test "whatever fails, a ticket that was sent stays, and the roll ends as it woul
   set_time_limit(120s)
   with_server(is_saving: true, () => {
     expected = unbroken(short_roll)
-    var table = Table.start("R1", short_roll)
+    var table = ResumingTable.start("R1", short_roll)
     simulate(() => {
       for _ in 0..short_roll.size + 1 {
-        if table.outcome.total is none { table.take_turn(1, lines => copy lines) }
+        if not table.is_done() { table.take_turn(1, lines => copy lines) }
       }
     })
 
@@ -374,7 +387,7 @@ fn listed(connection: Str) -> List<Text> {
 
 test "a ticket that the office has seen outlasts a power cut, even if its line was never answered" {
   with_server(is_saving: true, () => {
-    _ = Table.start("R1", [])
+    _ = ResumingTable.start("R1", [])
     seen = simulate(
       () => tasks.all(
         () => send("R1", "end 100\n"),
@@ -416,7 +429,7 @@ test "whatever fails, a roll that was started stays, and one that was forgotten 
 test "a resume during a save has all that the old connection was told, and the last word" {
   delay = each(0ms, 5ms, 15ms, 25ms, 45ms)
   with_server(is_saving: true, () => {
-    _ = Table.start("R1", [])
+    _ = ResumingTable.start("R1", [])
     set_disk_fault(:slow(10ms))
     (first, second) = simulate(
       only: [],
@@ -438,7 +451,7 @@ test "a resume during a save has all that the old connection was told, and the l
 
 test "a roll is either forgotten or resumed, and never both" {
   with_server(is_saving: true, () => {
-    _ = Table.start("R1", [])
+    _ = ResumingTable.start("R1", [])
     close("R1")
     set_disk_fault(:slow(10ms))
     answers = simulate(only: [], () => {

@@ -1,4 +1,5 @@
 import random
+import ./cloth { Flaw }
 import ./helpers/audit { Audit, int }
 
 const out_of_turn: List<Text> = ["grade G0 50 60 1", "roll 90 9 9"]
@@ -62,24 +63,25 @@ test "whatever a table sends, the answers pass the mill's audit" {
   expect audit.rolls_ended == 500
 }
 
-// A careful table, which keeps its own positions from the true start of the roll.
-type Table {
+// A careful table whose rolls have no name, so that it starts a new one after a break. It keeps its
+// own positions from the true start of the cloth.
+type RestartingTable {
   setup: List<Text>,
   desk: Desk = Desk(none),
-  origin: Int = 0,                    // where the server's roll starts
-  flaws: List<(Int, Int, Int)> = [],  // start, end and severity
+  origin: Int = 0,  // where the server's roll starts
+  flaws: List<Flaw> = [],
   cuts: List<Int> = [],
   tickets: List<Text> = [],
   restarts_after_waste: List<Int> = [],  // how many tickets it had at each
 }
 
 // Returns the lines of the answer that come before its `ok`.
-fn Table.say(edit self, line: Str) -> List<Text> {
+fn RestartingTable.say(edit self, line: Str) -> List<Text> {
   answer = reply_to(edit @desk, line).text.strip_suffix("ok\n") else panic("refused: {line}")
   answer.lines().map(each => "{each}")
 }
 
-fn Table.hear(edit self, lines: [Text]) {
+fn RestartingTable.hear(edit self, lines: [Text]) {
   for line in lines {
     match line.words().list() {
       ["cut", at] => @cuts.push(@origin + int(at))
@@ -90,23 +92,24 @@ fn Table.hear(edit self, lines: [Text]) {
   }
 }
 
-fn Table.send_flaw(edit self, from: Int, to: Int, severity: Int) {
+fn RestartingTable.send_flaw(edit self, flaw: Flaw) {
+  Flaw { from, to, severity } = flaw
   start = max(from, @origin)
   if start < to {
     expect @say("flaw {start - @origin} {to - start} {severity}") == []
   }
 }
 
-// Starts a roll at the last cut that was heard of, as NOTES.md says to.
-fn Table.connect(edit self) {
+// Starts a roll at the last cut that was heard of, as README.md says to.
+fn RestartingTable.connect(edit self) {
   @desk = Desk(none)
   @origin = @cuts.last() else 0
   for line in copy @setup { expect @say(line) == [] }
-  for (from, to, severity) in copy @flaws { @send_flaw(from, to, severity) }
+  for flaw in copy @flaws { @send_flaw(flaw) }
 }
 
 // Whether the last ticket would be waste, if the table heard these lines.
-fn Table.would_follow_waste(self, lines: [Text]) -> Bool {
+fn RestartingTable.would_follow_waste(self, lines: [Text]) -> Bool {
   (@tickets + lines).last() is some(ticket) and ticket.contains(" waste ")
 }
 
@@ -114,10 +117,10 @@ fn Table.would_follow_waste(self, lines: [Text]) -> Bool {
 type Network = steady | bad | bad_except_after_waste
 
 // Runs the roll that the seed stands for.
-fn run_table(seed: Int, network: Network) -> Table {
+fn run_table(seed: Int, network: Network) -> RestartingTable {
   var rng = random.new(seed), luck = random.new(seed + 1000)
   step = 1 + rng.below(40)
-  var table = Table {
+  var table = RestartingTable {
     setup: [
       "grade A {80 + rng.below(40)} 160 {rng.below(5)}",
       "grade B 50 {50 + rng.below(150)} {rng.below(12)}",
@@ -129,9 +132,9 @@ fn run_table(seed: Int, network: Network) -> Table {
   for report in 1..=60 {
     if rng.below(4) == 0 {
       from = (report - 1) * step + rng.below(step)
-      (to, severity) = (from + 1 + rng.below(30), rng.below(14))
-      table.flaws.push((from, to, severity))
-      table.send_flaw(from, to, severity)
+      flaw = Flaw { from, to: from + 1 + rng.below(30), severity: rng.below(14) }
+      table.flaws.push(flaw)
+      table.send_flaw(flaw)
     }
 
     word = if report == 60 { "end" } else { "at" }
@@ -199,24 +202,24 @@ test "a flaw that's extended on time gets the answers that it would if it were s
   for _ in 0..300 {
     step = 1 + rng.below(40)
     setup = drawn_setup(edit rng, step)
-    var whole = Table { setup }, in_parts = Table { setup }, seen = 0
+    var whole = RestartingTable { setup }, in_parts = RestartingTable { setup }, seen = 0
     whole.connect()
     in_parts.connect()
     for report in 1..=60 {
       next = seen + 1 + rng.below(step)
-      for i, (_, to, _) in whole.flaws {
-        if to > seen {
-          expect in_parts.say("extend {i + 1} {min(to, next)}") == []
+      for i, flaw in whole.flaws {
+        if flaw.to > seen {
+          expect in_parts.say("extend {i + 1} {min(flaw.to, next)}") == []
           extended += 1
         }
       }
 
       if rng.below(5) == 0 {
         from = seen + rng.below(next - seen)
-        (to, severity) = (from + 1 + rng.below(30) * rng.below(8), rng.below(10))
-        whole.flaws.push((from, to, severity))
-        whole.send_flaw(from, to, severity)
-        in_parts.send_flaw(from, min(to, next), severity)
+        flaw = Flaw { from, to: from + 1 + rng.below(30) * rng.below(8), severity: rng.below(10) }
+        whole.flaws.push(flaw)
+        whole.send_flaw(flaw)
+        in_parts.send_flaw(Flaw { ..flaw, to: min(flaw.to, next) })
       }
 
       line = if report == 60 { "end {next}" } else { "at {next}" }
@@ -233,23 +236,23 @@ test "a flaw that's rescored on time gets the answers that it would if it were s
   for _ in 0..300 {
     step = 1 + rng.below(40)
     setup = drawn_setup(edit rng, step)
-    var right = Table { setup }, corrected = Table { setup }, seen = 0
+    var right = RestartingTable { setup }, corrected = RestartingTable { setup }, seen = 0
     right.connect()
     corrected.connect()
     for report in 1..=60 {
       // A flaw may be sent several reports before the one that covers its start.
       if rng.below(4) == 0 {
         from = seen + rng.below(4 * step)
-        (to, severity) = (from + 1 + rng.below(60), rng.below(14))
-        right.flaws.push((from, to, severity))
-        right.send_flaw(from, to, severity)
-        corrected.send_flaw(from, to, rng.below(30))
+        flaw = Flaw { from, to: from + 1 + rng.below(60), severity: rng.below(14) }
+        right.flaws.push(flaw)
+        right.send_flaw(flaw)
+        corrected.send_flaw(Flaw { ..flaw, severity: rng.below(30) })
       }
 
       next = seen + rng.below(step + 1)
-      for i, (from, _, severity) in right.flaws {
-        if from < seen { continue }
-        given = if from < next { severity } else { rng.below(30) }
+      for i, flaw in right.flaws {
+        if flaw.from < seen { continue }
+        given = if flaw.from < next { flaw.severity } else { rng.below(30) }
         expect corrected.say("rescore {i + 1} {given}") == []
         rescored += 1
       }
@@ -264,9 +267,9 @@ test "a flaw that's rescored on time gets the answers that it would if it were s
 }
 
 test "a roll that has all the flaws it may have can still have one rescored" {
-  var table = Table {
+  var table = RestartingTable {
     setup: ["grade A 300 600 8", "grade B 300 600 20", "roll 500 50 200", "at 200"],
-    flaws: List.filled(20_000, (350, 360, 0)),
+    flaws: List.filled(20_000, Flaw { from: 350, to: 360, severity: 0 }),
   }
 
   table.connect()
@@ -275,14 +278,17 @@ test "a roll that has all the flaws it may have can still have one rescored" {
   expect table.say("end 1200") == ["ticket 2 600 1200 A 0", "total 1200 0"]
 }
 
-// Runs a roll past a table that reports every 2 m, and returns its `ticket` and `total` lines. A
-// flaw is its position, length and severity.
-fn tickets_for(grades: [Text], flaws: [(Int, Int, Int)], length: Int) -> List<Text> {
-  var table = Table { setup: grades + ["roll 500 50 200"] }, lines = List<Text>()
+fn mark(at: Int) -> Flaw { Flaw { from: at, to: at + 1, severity: 1 } }
+
+fn hole(at: Int, length: Int) -> Flaw { Flaw { from: at, to: at + length, severity: 99 } }
+
+// Runs a roll past a table that reports every 2 m, and returns its `ticket` and `total` lines.
+fn tickets_for(grades: [Text], flaws: [Flaw], length: Int) -> List<Text> {
+  var table = RestartingTable { setup: grades + ["roll 500 50 200"] }, lines = List<Text>()
   table.connect()
   for seen in 0..length by 200 {
-    for (from, size, severity) in flaws {
-      if seen <= from < seen + 200 { table.send_flaw(from, from + size, severity) }
+    for flaw in flaws {
+      if seen <= flaw.from < seen + 200 { table.send_flaw(flaw) }
     }
 
     if seen + 200 <= length { lines.append(table.say("at {seen + 200}")) }
@@ -292,7 +298,7 @@ fn tickets_for(grades: [Text], flaws: [(Int, Int, Int)], length: Int) -> List<Te
 }
 
 test "a roll that a damaged roller marked is mostly sold, even at a low price" {
-  marks = List.filled_by(42, i => (700 * (i + 1), 1, 1))
+  marks = List.filled_by(42, i => mark(at: 700 * (i + 1)))
   lines = tickets_for(["grade A 3000 6000 0 100", "grade B 3000 6000 40 30"], marks, 30_000)
 
   var is_after_waste = false
@@ -309,35 +315,37 @@ test "a roll that a damaged roller marked is mostly sold, even at a low price" {
 }
 
 test "a spoiled stretch stays one bet, however long it runs" {
-  flaws = [(1000, 10, 99)] + List.filled_by(149, i => (200 * (i + 1), 1, 1))
+  flaws = [hole(at: 1000, length: 10)] + List.filled_by(149, i => mark(at: 200 * (i + 1)))
   expect tickets_for(["grade A 3000 6000 0 100", "grade B 3000 6000 40 30"], flaws, 30_000)
     == ["ticket 1 0 30000 waste 248", "total 0 30000"]
 }
 
 test "after a lost bet on a longer grade, the piece between two holes is cut" {
   grades: List<Text> = ["grade L 6000 6000 8 100", "grade S 3000 3000 8 75"]
-  expect tickets_for(grades, [(5000, 10, 99), (10_000, 10, 99)], 15_000) == [
-    "ticket 1 0 5010 waste 99",
-    "ticket 2 5010 8010 S 0",
-    "ticket 3 8010 10010 waste 99",
-    "ticket 4 10010 13010 S 0",
-    "ticket 5 13010 15000 waste 0",
-    "total 6000 9000",
-  ]
+  expect tickets_for(grades, [hole(at: 5000, length: 10), hole(at: 10_000, length: 10)], 15_000)
+    == [
+      "ticket 1 0 5010 waste 99",
+      "ticket 2 5010 8010 S 0",
+      "ticket 3 8010 10010 waste 99",
+      "ticket 4 10010 13010 S 0",
+      "ticket 5 13010 15000 waste 0",
+      "total 6000 9000",
+    ]
 }
 
 const usual_grades: List<Text> = ["grade A 3000 6000 8", "grade B 1500 6000 20"]
 
 test "after waste, a stretch still waits for a dearer grade when that risks nothing" {
-  expect tickets_for(usual_grades, [(1000, 30, 99)], 7030)
+  expect tickets_for(usual_grades, [hole(at: 1000, length: 30)], 7030)
     == ["ticket 1 0 1030 waste 99", "ticket 2 1030 7030 A 0", "total 6000 1030"]
 }
 
 test "waste follows waste where no piece can start" {
-  expect tickets_for(usual_grades, [(1000, 30, 99), (2000, 30, 99)], 6030) == [
-    "ticket 1 0 1030 waste 99",
-    "ticket 2 1030 2030 waste 99",
-    "ticket 3 2030 6030 A 0",
-    "total 4000 2030",
-  ]
+  expect tickets_for(usual_grades, [hole(at: 1000, length: 30), hole(at: 2000, length: 30)], 6030)
+    == [
+      "ticket 1 0 1030 waste 99",
+      "ticket 2 1030 2030 waste 99",
+      "ticket 3 2030 6030 A 0",
+      "total 4000 2030",
+    ]
 }
