@@ -302,39 +302,6 @@ test "a resume that doesn't fit the roll is refused, and so is a report far behi
   })
 }
 
-test "after too_late, a table goes on with a new roll from the last cut that was made" {
-  with_server(is_saving: true, () => {
-    expect send("a", "grade A 300 600 8\nroll 500 50 200 T1\n") == "ok\nok\n"
-    expect send("a", "flaw 900 10 3\nat 200\nat 400\nat 600\nat 800\n") == "ok\n".repeat(5)
-    expect send("a", "at 1000\n") == "cut 600\nticket 1 0 600 A 0\nok\n"  // This is lost.
-    close("a")
-    expect send("a", "resume T1 0 1101\n") == "refused too_late\n"
-
-    close("a")
-    expect send("a", "grade A 300 600 8\nroll 500 50 200 T2\n") == "ok\nok\n"
-    expect send("a", "flaw 900 10 3\nat 1101\n") == "ok\ncut 651\nticket 1 0 651 waste 0\nok\n"
-    expect send("a", "end 1200\n") == "ticket 2 651 1200 A 3\ntotal 549 651\nok\n"
-    expect send("a", "tickets T1\n") == "ticket 1 0 600 A 0\nok\n"
-    expect send("a", "forget T1\ntickets T1\n") == "ok\nrefused unknown_roll\n"
-  })
-}
-
-test "after a distance that's too large, a table goes on with a new roll from its last real cut" {
-  (first, second) = each(("", ""), ("T1", "T2"))
-  with_server(is_saving: true, () => {
-    expect send("a", "grade A 300 600 8\nroll 500 50 200 {first}\n") == "ok\nok\n"
-    expect send("a", "flaw 900 10 3\nat 1000\n") == "ok\ncut 600\nticket 1 0 600 A 0\nok\n"
-    expect send("a", "at 120000\n") == "cut 119550\nticket 2 600 119550 waste 3\nok\n"
-    expect send("a", "at 1200\nend 1200\n") == "refused moved_back\n".repeat(2)
-
-    // Everything is now 600 less.
-    close("a")
-    expect send("a", "grade A 300 600 8\nroll 500 50 200 {second}\n") == "ok\nok\n"
-    expect send("a", "flaw 300 10 3\nat 600\nend 600\n")
-      == "ok\nok\nticket 1 0 600 A 3\ntotal 600 0\nok\n"
-  })
-}
-
 test "a resume takes the roll from a connection that still looks alive" {
   with_server(is_saving: true, () => {
     open_roll("a")

@@ -1,9 +1,7 @@
 // These tests run the real main on a simulated network and clock.
 import tasks
 import server/scenarios { checkpoint, close, kill, send_sigterm, start, wait, write_bytes }
-import ./helpers/scene { send, with_server }
-
-const setup = "grade A 3000 6000 8\ngrade B 1500 6000 20\nroll 500 50 200\n"
+import ./helpers/scene { send, setup, with_server }
 
 test "a roll's flaws are kept, passed on to the next piece and cut out" with scenarios {
   with_server(() => {
@@ -288,43 +286,6 @@ test "a roll survives a pause, but not an hour of silence" with scenarios {
     expect send("a", "at 0\n") == "ok\n"
     wait(61m)
     expect send("a", "") == "bye idle\n"
-  })
-}
-
-test "a roll ends with its connection" with scenarios {
-  with_server(() => {
-    _ = send("a", "{setup}at 100\nat 63")
-    close("a")
-    expect send("a", "at 6300\n") == "refused no_roll\n"
-  })
-}
-
-test "a table goes on from its last cut, after losing its connection or its server" with scenarios {
-  is_crash = each(false, true)
-  with_server(() => {
-    expect send("a", "{setup}flaw 1200 10 8\nflaw 4100 20 2\nat 4400\n")
-      .ends_with("cut 4100\nticket 1 0 4100 A 8\nok\n")
-    expect send("a", "flaw 5000 5 7\nat 5100\n") == "ok\nok\n"
-    if is_crash {
-      kill()
-      start([])
-    }
-
-    close("a")
-
-    // Everything is now 4100 less. The two flaws since the cut still cost this piece its A.
-    expect send("a", "{setup}flaw 0 20 2\nflaw 900 5 7\nat 1000\n") == "ok\n".repeat(6)
-    expect send("a", "flaw 3400 30 99\nat 3700\n")
-      == "ok\ncut 3400\nticket 1 0 3400 B 9\ncut 3430\nticket 2 3400 3430 waste 99\nok\n"
-    expect send("a", "end 6500\n") == "ticket 3 3430 6500 A 0\ntotal 6470 30\nok\n"
-  })
-}
-
-test "a cut that passed the knife while the table was away isn't ordered" with scenarios {
-  with_server(() => {
-    _ = send("a", "{setup}at 6200\n")
-    close("a")
-    expect send("a", "{setup}at 7000\n") == "ok\nok\nok\ncut 6550\nticket 1 0 6550 waste 0\nok\n"
   })
 }
 

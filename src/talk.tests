@@ -1,6 +1,14 @@
 import random
 import ./cloth { Flaw }
 import ./helpers/audit { Audit, int }
+import ./helpers/restarting_table { RestartingTable }
+
+// Lets other modules' tests run a line with no socket. It mustn't be one that ends the connection.
+pub fn answer_to(edit desk: Desk, line: Str) -> Text {
+  reply = reply_to(edit desk, line)
+  expect not reply.is_last
+  reply.text
+}
 
 const out_of_turn: List<Text> = ["grade G0 50 60 1", "roll 90 9 9"]
 
@@ -53,140 +61,10 @@ fn careless_roll(edit rng: random.Rng) -> List<Text> {
 test "whatever a table sends, the answers pass the mill's audit" {
   var rng = random.new(4), desk = Desk(none), audit = Audit()
   for _ in 0..500 {
-    for line in careless_roll(edit rng) {
-      reply = reply_to(edit desk, line)
-      expect not reply.is_last
-      audit.check(line, reply.text)
-    }
+    for line in careless_roll(edit rng) { audit.check(line, answer_to(edit desk, line)) }
   }
 
   expect audit.rolls_ended == 500
-}
-
-// A careful table whose rolls have no name, so that it starts a new one after a break. It keeps its
-// own positions from the true start of the cloth.
-type RestartingTable {
-  setup: List<Text>,
-  desk: Desk = Desk(none),
-  origin: Int = 0,  // where the server's roll starts
-  flaws: List<Flaw> = [],
-  cuts: List<Int> = [],
-  tickets: List<Text> = [],
-  restarts_after_waste: List<Int> = [],  // how many tickets it had at each
-}
-
-// Returns the lines of the answer that come before its `ok`.
-fn RestartingTable.say(edit self, line: Str) -> List<Text> {
-  answer = reply_to(edit @desk, line).text.strip_suffix("ok\n") else panic("refused: {line}")
-  answer.lines().map(each => "{each}")
-}
-
-fn RestartingTable.hear(edit self, lines: [Text]) {
-  for line in lines {
-    match line.words().list() {
-      ["cut", at] => @cuts.push(@origin + int(at))
-      ["ticket", _, from, to, grade, points] =>
-        @tickets.push("{@origin + int(from)}-{@origin + int(to)} {grade} {points}")
-      else => expect line.starts_with("total ")
-    }
-  }
-}
-
-fn RestartingTable.send_flaw(edit self, flaw: Flaw) {
-  Flaw { from, to, severity } = flaw
-  start = max(from, @origin)
-  if start < to {
-    expect @say("flaw {start - @origin} {to - start} {severity}") == []
-  }
-}
-
-// Starts a roll at the last cut that was heard of, as README.md says to.
-fn RestartingTable.connect(edit self) {
-  @desk = Desk(none)
-  @origin = @cuts.last() else 0
-  for line in copy @setup { expect @say(line) == [] }
-  for flaw in copy @flaws { @send_flaw(flaw) }
-}
-
-// Whether the last ticket would be waste, if the table heard these lines.
-fn RestartingTable.would_follow_waste(self, lines: [Text]) -> Bool {
-  (@tickets + lines).last() is some(ticket) and ticket.contains(" waste ")
-}
-
-// On a bad network, one answer in ten breaks off after some of its tickets, or before any.
-type Network = steady | bad | bad_except_after_waste
-
-// Runs the roll that the seed stands for.
-fn run_table(seed: Int, network: Network) -> RestartingTable {
-  var rng = random.new(seed), luck = random.new(seed + 1000)
-  step = 1 + rng.below(40)
-  var table = RestartingTable {
-    setup: [
-      "grade A {80 + rng.below(40)} 160 {rng.below(5)}",
-      "grade B 50 {50 + rng.below(150)} {rng.below(12)}",
-      "roll {10 + step + rng.below(150)} 10 {step}",
-    ],
-  }
-
-  table.connect()
-  for report in 1..=60 {
-    if rng.below(4) == 0 {
-      from = (report - 1) * step + rng.below(step)
-      flaw = Flaw { from, to: from + 1 + rng.below(30), severity: rng.below(14) }
-      table.flaws.push(flaw)
-      table.send_flaw(flaw)
-    }
-
-    word = if report == 60 { "end" } else { "at" }
-    loop {
-      lines = table.say("{word} {report * step - table.origin}")
-      if network is :steady or luck.below(10) > 0 {
-        table.hear(lines)
-        break
-      }
-
-      heard = lines[..2 * luck.below(lines.count(line => line.starts_with("cut ")) + 1)]
-      is_after_waste = table.would_follow_waste(heard)
-      if is_after_waste and network is :bad_except_after_waste {
-        table.hear(lines)
-        break
-      }
-
-      table.hear(heard)
-      if is_after_waste { table.restarts_after_waste.push(table.tickets.size) }
-      table.connect()
-    }
-  }
-
-  table
-}
-
-test "a table that keeps reconnecting, but not after waste, gets the cuts of one that never did" {
-  var resumed = 0
-  for seed in 0..100 {
-    steady = run_table(seed, :steady)
-    broken = run_table(seed, :bad_except_after_waste)
-    expect broken.cuts == steady.cuts
-    expect broken.tickets == steady.tickets
-    if broken.origin > 0 { resumed += 1 }
-  }
-
-  expect resumed > 80
-}
-
-// A new roll's first stretch may bet, where the lost roll's couldn't.
-test "a table's cuts only differ once it has reconnected straight after waste" {
-  var differed = 0
-  for seed in 0..100 {
-    steady = run_table(seed, :steady)
-    broken = run_table(seed, :bad)
-    same = broken.restarts_after_waste.first() else steady.tickets.size
-    expect broken.cuts.first_items(same) == steady.cuts.first_items(same)
-    expect broken.tickets[..same] == steady.tickets[..same]
-    if broken.cuts != steady.cuts { differed += 1 }
-  }
-
-  expect differed > 0
 }
 
 fn drawn_setup(edit rng: random.Rng, step: Int) -> List<Text> {

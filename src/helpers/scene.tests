@@ -13,3 +13,6 @@ pub fn with_server(is_saving: Bool = false, files: [(Str, [u8])] = [], scene: fn
 pub fn send(connection: Str, text: Str) -> Text {
   write_bytes(connection, text, 1s).bytes().utf8_lossy()
 }
+
+// The first lines of README.md's example.
+pub const setup = "grade A 3000 6000 8\ngrade B 1500 6000 20\nroll 500 50 200\n"
