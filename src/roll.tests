@@ -1,4 +1,5 @@
 import random
+import ./helpers/job { flawed_job }
 import ./helpers/model { model_choice, model_cuts, model_loss }
 
 const first = Grade { name: "A", shortest: 3000, longest: 6000, max_points: 8, price: 100 }
@@ -90,50 +91,6 @@ test "on clean cloth no cut is missed, whatever the machine" {
   }
 }
 
-// A small roll with many flaws, and the distances that a table which keeps its step reports. The
-// last one is the roll's end.
-data Job { machine: Machine, grades: List<Grade>, flaws: List<Flaw>, reports: List<Position> }
-
-fn flawed_job(edit rng: random.Rng, max_sight: Int) -> Job {
-  lead = 1 + rng.below(5)
-  step = 1 + rng.below(max_sight)
-  machine = Machine { gap: lead + step + rng.below(max_sight - step + 1), lead, step }
-  grades = List.filled_by(1 + rng.below(3), i => {
-    shortest = 1 + rng.below(20)
-    longest = shortest + rng.below(3) * rng.below(10)
-    Grade { name: "G{i}", shortest, longest, max_points: rng.below(6), price: 1 + rng.below(9) }
-  })
-
-  flaws = List.filled_by(rng.below(20), _ => {
-    from = rng.below(100)
-    Flaw { from, to: from + 1 + rng.below(2) * rng.below(12), severity: rng.below(8) }
-  })
-
-  var reports = List<Position>(), traveled = 0
-  while traveled < 100 {
-    traveled += if rng.below(2) == 0 { step } else { rng.below(step + 1) }
-    reports.push(traveled)
-  }
-
-  Job { machine, grades, flaws, reports }
-}
-
-// Sends the flaws that have come into view and then the distance, and returns the new tickets.
-fn Job.report(self, edit roll: Roll, index: Int) -> List<Ticket> {
-  traveled = @reports[index]
-  for flaw in @flaws {
-    if roll.traveled <= flaw.from < traveled { expect roll.add_flaw(flaw) == [] }
-  }
-
-  if index < @reports.size - 1 { return roll.advance(traveled) }
-  closing = roll.finish(traveled)
-  if closing.last is some(last) { closing.cuts + [last] } else { closing.cuts }
-}
-
-fn Job.points(self, from: Int, to: Int) -> Int {
-  @flaws.filter(flaw => flaw.from < to and from < flaw.to).sum(flaw => Int(flaw.severity))
-}
-
 test "on flawed cloth, no piece runs past its length or its points and into waste" {
   var rng = random.new(5), wasted = 0, gambles = 0
   for _ in 0..1500 {
@@ -196,88 +153,6 @@ test "on flawed cloth, each cut of the best plan in sight is ordered once it can
       }
     }
   }
-}
-
-// This knows nothing of how a plan is scored, so it holds the slow model to account too.
-test "cloth that sells at two thirds of the top price, flaws and all, isn't scrapped on a hope" {
-  var rng = random.new(7)
-  for _ in 0..1500 {
-    var job = flawed_job(edit rng, 10)
-    shortest = 1 + rng.below(60)
-    longest = shortest + rng.below(20)
-    job.grades = [
-      Grade { ..first, shortest: 1 + rng.below(longest), max_points: rng.below(6) },
-      Grade { ..second, shortest, longest, max_points: 1000, price: 67 + rng.below(33) },
-    ]
-
-    var roll = Roll(job.machine, copy job.grades)
-    for index in 0..job.reports.size { _ = job.report(edit roll, index) }
-
-    // No run of waste is longer than the cloth in sight, unless the roll ends too soon to sell it.
-    var sold_to = 0
-    for ticket in roll.ledger.tickets {
-      if ticket.grade is not none {
-        sold_to = ticket.to
-      } else if roll.traveled - ticket.from >= shortest {
-        expect ticket.to - sold_to <= job.machine.gap
-      }
-    }
-  }
-}
-
-// Whether any piece that starts at `from`, and ends at `first_end` or later, would meet a grade.
-fn Job.has_piece(self, from: Int, first_end: Int) -> Bool {
-  length = @reports[@reports.size - 1]
-  for grade in @grades {
-    for end in max(from + grade.shortest, first_end)..=min(from + grade.longest, length) {
-      if @points(from, end) <= grade.max_points { return true }
-    }
-  }
-
-  false
-}
-
-// This judges with hindsight, and knows nothing of plans or prices.
-test "waste never follows waste where a piece could have started instead" {
-  var rng = random.new(8), repeats = 0
-  for _ in 0..3000 {
-    job = flawed_job(edit rng, 25)
-    var roll = Roll(job.machine, copy job.grades)
-    for index in 0..job.reports.size { _ = job.report(edit roll, index) }
-
-    tickets = roll.ledger.tickets
-    for i in 1..tickets.size {
-      if tickets[i - 1].grade is none and tickets[i].grade is none {
-        expect not job.has_piece(tickets[i].from, first_end: 0)
-        repeats += 1
-      }
-    }
-  }
-
-  expect repeats > 500
-}
-
-test "once a late flaw makes the last piece waste, the next isn't lost if it can still be cut" {
-  var rng = random.new(9), saved = 0
-  for _ in 0..1500 {
-    job = flawed_job(edit rng, 25)
-    Machine { gap, lead, step } = job.machine
-    var roll = Roll(job.machine, copy job.grades), is_due = false
-    for index in 0..job.reports.size {
-      if roll.ledger.tickets.last() is some(last) and last.grade is not none and rng.below(4) == 0 {
-        is_due = job.has_piece(last.to, first_end: roll.traveled + step - gap + lead)
-        _ = roll.add_flaw(Flaw { from: last.from, to: last.to, severity: 99 })
-      }
-
-      if job.report(edit roll, index).first() is some(next) and is_due {
-        expect next.grade is not none
-        is_due = false
-        saved += 1
-      }
-    }
-  }
-
-  expect saved > 1000
 }
 
 fn worth(tickets: [Ticket]) -> Int {

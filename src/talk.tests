@@ -1,6 +1,6 @@
 import random
 import ./cloth { Flaw }
-import ./helpers/audit { Audit, int }
+import ./helpers/audit { Audit }
 import ./helpers/restarting_table { RestartingTable }
 
 // Lets other modules' tests run a line with no socket. It mustn't be one that ends the connection.
@@ -154,76 +154,4 @@ test "a roll that has all the flaws it may have can still have one rescored" {
   for line in ["at 400", "rescore 20000 7", "at 600", "at 800"] { expect table.say(line) == [] }
   expect table.say("at 1000") == ["cut 600", "ticket 1 0 600 A 7"]
   expect table.say("end 1200") == ["ticket 2 600 1200 A 0", "total 1200 0"]
-}
-
-fn mark(at: Int) -> Flaw { Flaw { from: at, to: at + 1, severity: 1 } }
-
-fn hole(at: Int, length: Int) -> Flaw { Flaw { from: at, to: at + length, severity: 99 } }
-
-// Runs a roll past a table that reports every 2 m, and returns its `ticket` and `total` lines.
-fn tickets_for(grades: [Text], flaws: [Flaw], length: Int) -> List<Text> {
-  var table = RestartingTable { setup: grades + ["roll 500 50 200"] }, lines = List<Text>()
-  table.connect()
-  for seen in 0..length by 200 {
-    for flaw in flaws {
-      if seen <= flaw.from < seen + 200 { table.send_flaw(flaw) }
-    }
-
-    if seen + 200 <= length { lines.append(table.say("at {seen + 200}")) }
-  }
-
-  (lines + table.say("end {length}")).filter(line => not line.starts_with("cut "))
-}
-
-test "a roll that a damaged roller marked is mostly sold, even at a low price" {
-  marks = List.filled_by(42, i => mark(at: 700 * (i + 1)))
-  lines = tickets_for(["grade A 3000 6000 0 100", "grade B 3000 6000 40 30"], marks, 30_000)
-
-  var is_after_waste = false
-  for line in lines {
-    match line.words().list() {
-      ["ticket", _, from, _, grade, _] => {
-        if is_after_waste and grade == "waste" { expect int(from) > 27_000 }
-        is_after_waste = grade == "waste"
-      }
-      ["total", sold, _] => expect int(sold) >= 21_000
-      else => panic("not a ticket: {line}")
-    }
-  }
-}
-
-test "a spoiled stretch stays one bet, however long it runs" {
-  flaws = [hole(at: 1000, length: 10)] + List.filled_by(149, i => mark(at: 200 * (i + 1)))
-  expect tickets_for(["grade A 3000 6000 0 100", "grade B 3000 6000 40 30"], flaws, 30_000)
-    == ["ticket 1 0 30000 waste 248", "total 0 30000"]
-}
-
-test "after a lost bet on a longer grade, the piece between two holes is cut" {
-  grades: List<Text> = ["grade L 6000 6000 8 100", "grade S 3000 3000 8 75"]
-  expect tickets_for(grades, [hole(at: 5000, length: 10), hole(at: 10_000, length: 10)], 15_000)
-    == [
-      "ticket 1 0 5010 waste 99",
-      "ticket 2 5010 8010 S 0",
-      "ticket 3 8010 10010 waste 99",
-      "ticket 4 10010 13010 S 0",
-      "ticket 5 13010 15000 waste 0",
-      "total 6000 9000",
-    ]
-}
-
-const usual_grades: List<Text> = ["grade A 3000 6000 8", "grade B 1500 6000 20"]
-
-test "after waste, a stretch still waits for a dearer grade when that risks nothing" {
-  expect tickets_for(usual_grades, [hole(at: 1000, length: 30)], 7030)
-    == ["ticket 1 0 1030 waste 99", "ticket 2 1030 7030 A 0", "total 6000 1030"]
-}
-
-test "waste follows waste where no piece can start" {
-  expect tickets_for(usual_grades, [hole(at: 1000, length: 30), hole(at: 2000, length: 30)], 6030)
-    == [
-      "ticket 1 0 1030 waste 99",
-      "ticket 2 1030 2030 waste 99",
-      "ticket 3 2030 6030 A 0",
-      "total 4000 2030",
-    ]
 }
