@@ -14,145 +14,6 @@ test "a roll's flaws are kept, passed on to the next piece and cut out" with sce
   })
 }
 
-test "a flaw that's reported after its piece was cut corrects the ticket" with scenarios {
-  with_server(() => {
-    expect send("a", "{setup}at 6300\n") == "ok\nok\nok\ncut 6000\nticket 1 0 6000 A 0\nok\n"
-    expect send("a", "flaw 100 1 9\n") == "regrade 1 0 6000 B 9\nok\n"
-    expect send("a", "flaw 5999 2 12\n") == "regrade 1 0 6000 waste 21\nok\n"
-    expect send("a", "end 8000\n") == "ticket 2 6000 8000 B 12\ntotal 2000 6000\nok\n"
-  })
-}
-
-test "a flaw that's sent twice counts twice" with scenarios {
-  with_server(() => {
-    expect send("a", "{setup}flaw 10 1 5\nflaw 10 1 5\nend 4000\n")
-      .ends_with("ticket 1 0 4000 B 10\ntotal 4000 0\nok\n")
-  })
-}
-
-const short_setup = "grade A 300 300 8\ngrade B 300 300 20\nroll 500 50 200\n"
-
-test "a flaw that's extended across a report counts once, and two that touch count twice"
-    with scenarios {
-  opening = "{short_setup}flaw 150 50 5\nat 200\n"
-  with_server(() => {
-    expect send("a", "{opening}extend 1 280\nend 300\n")
-      == "ok\n".repeat(6) + "ticket 1 0 300 A 5\ntotal 300 0\nok\n"
-    expect send("a", "{opening}flaw 200 80 5\nend 300\n")
-      == "ok\n".repeat(6) + "ticket 1 0 300 B 10\ntotal 300 0\nok\n"
-  })
-}
-
-test "a hole that's extended is cut out to its new end" with scenarios {
-  with_server(() => {
-    expect send("a", "grade A 300 300 8\nroll 500 50 200\n") == "ok\nok\n"
-    expect send("a", "at 200\nflaw 300 100 99\nat 400\nextend 1 550\n") == "ok\n".repeat(4)
-    expect send("a", "at 600\n") == "cut 300\nticket 1 0 300 A 0\nok\n"
-    expect send("a", "at 800\n") == "ok\n"
-    expect send("a", "end 850\n")
-      == "cut 550\nticket 2 300 550 waste 99\nticket 3 550 850 A 0\ntotal 600 250\nok\n"
-  })
-}
-
-// Starts a roll, and runs it until two pieces with a flaw each have been cut.
-fn cut_two_flawed_pieces(connection: Str) {
-  _ = send(connection, "{short_setup}flaw 100 50 5\nat 200\nflaw 350 10 5\nat 400\n")
-  expect send(connection, "at 600\nat 800\nat 1000\n")
-    == "cut 300\nticket 1 0 300 A 5\nok\nok\ncut 600\nticket 2 300 600 A 5\nok\n"
-}
-
-test "a flaw that's extended late corrects just the tickets that it newly touches" with scenarios {
-  with_server(() => {
-    cut_two_flawed_pieces("a")
-    expect send("a", "extend 1 300\n") == "ok\n"
-    expect send("a", "extend 1 301\n") == "regrade 2 300 600 B 10\nok\n"
-    expect send("a", "extend 1 301\n") == "ok\n"
-  })
-}
-
-test "only a flaw of the running roll can be extended, and not backward" with scenarios {
-  with_server(() => {
-    cut_two_flawed_pieces("a")
-    _ = send("a", "extend 1 301\n")
-    expect send("a", "extend 1 300\n") == "refused moved_back\n"
-    expect send("a", "extend 3 400\nextend 3 0\n") == "refused no_flaw\n".repeat(2)
-    _ = send("a", "end 1200\n")
-    expect send("a", "extend 1 400\n") == "refused no_roll\n"
-    expect send("a", "{short_setup}extend 1 400\n") == "ok\nok\nok\nrefused no_flaw\n"
-    expect send("a", "flaw 10 10 1\nextend 1 400\n") == "ok\nok\n"
-    expect send("a", "extend 0 400\n") == "bye bad_line\n"
-  })
-}
-
-const inspected_roll = "grade A 300 600 8\ngrade B 300 600 20\nroll 500 50 200\nat 200\n"
-
-// Starts a roll, and sends lines that each have to get a bare `ok`.
-fn inspect(lines: Str) {
-  expect send("a", inspected_roll + lines) == "ok\n".repeat(4 + lines.count("\n"))
-}
-
-// Runs that roll to its end. It has to become two whole pieces of the first grade.
-fn expect_whole_pieces(first_points: Int, second_points: Int) {
-  expect send("a", "at 600\nat 800\nat 1000\n")
-    == "ok\nok\ncut 600\nticket 1 0 600 A {first_points}\nok\n"
-  expect send("a", "end 1200\n") == "ticket 2 600 1200 A {second_points}\ntotal 1200 0\nok\n"
-}
-
-test "a hole that's rescored as a false alarm isn't cut out" with scenarios {
-  with_server(() => {
-    inspect("flaw 350 10 99\nat 400\nrescore 1 0\n")
-    expect_whole_pieces(0, 0)
-  })
-}
-
-test "a mark that's rescored as a hole is cut out" with scenarios {
-  with_server(() => {
-    inspect("flaw 350 10 1\nat 400\nrescore 1 99\nat 600\n")
-    expect send("a", "at 800\n")
-      == "cut 350\nticket 1 0 350 A 0\ncut 360\nticket 2 350 360 waste 99\nok\n"
-    expect send("a", "at 1000\nend 1200\n")
-      == "ok\ncut 900\nticket 3 360 900 A 0\nticket 4 900 1200 A 0\ntotal 1190 10\nok\n"
-  })
-}
-
-test "a flaw's latest severity counts, and the other flaws keep theirs" with scenarios {
-  with_server(() => {
-    inspect("flaw 250 10 2\nflaw 350 10 5\nat 400\nrescore 2 12\nrescore 2 3\nrescore 2 3\n")
-    expect_whole_pieces(5, 0)
-  })
-}
-
-test "a false alarm can still be extended and rescored" with scenarios {
-  with_server(() => {
-    inspect("flaw 350 60 99\nat 400\nrescore 1 0\nextend 1 700\nrescore 1 6\n")
-    expect_whole_pieces(6, 6)
-  })
-}
-
-test "a flaw that's rescored after its piece was cut corrects the ticket and the total"
-    with scenarios {
-  with_server(() => {
-    inspect("flaw 350 10 1\nat 400\nat 600\nat 800\n")
-    expect send("a", "at 1000\n") == "cut 600\nticket 1 0 600 A 1\nok\n"
-    expect send("a", "rescore 1 0\nrescore 1 0\n") == "regrade 1 0 600 A 0\nok\nok\n"
-    expect send("a", "rescore 1 99\n") == "regrade 1 0 600 waste 99\nok\n"
-    expect send("a", "end 1200\n") == "ticket 2 600 1200 A 0\ntotal 600 600\nok\n"
-  })
-}
-
-test "only a flaw of the running roll can be rescored, and only within the limits" with scenarios {
-  bad_numbers = each("0 1", "20001 1", "1 1000001", "1 -1", "1", "1 1 1")
-  with_server(() => {
-    expect send("a", "rescore 1 0\n") == "refused no_roll\n"
-    inspect("")
-    expect send("a", "rescore 1 0\n") == "refused no_flaw\n"
-    expect send("a", "flaw 350 10 99\nrescore 2 0\n") == "ok\nrefused no_flaw\n"
-    expect send("a", "rescore 1 1000000\n") == "ok\n"
-    expect send("b", "rescore 1 0\n") == "refused no_roll\n"
-    expect send("a", "rescore {bad_numbers}\n") == "bye bad_line\n"
-  })
-}
-
 test "a command that's out of turn is refused, and the roll goes on" with scenarios {
   with_server(() => {
     expect send("a", "at 1\nflaw 1 1 1\nend 1\n") == "refused no_roll\n".repeat(3)

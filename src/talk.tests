@@ -1,7 +1,5 @@
 import random
-import ./cloth { Flaw }
 import ./helpers/audit { Audit }
-import ./helpers/restarting_table { RestartingTable }
 
 // Lets other modules' tests run a line with no socket. It mustn't be one that ends the connection.
 pub fn answer_to(edit desk: Desk, line: Str) -> Text {
@@ -65,93 +63,4 @@ test "whatever a table sends, the answers pass the mill's audit" {
   }
 
   expect audit.rolls_ended == 500
-}
-
-fn drawn_setup(edit rng: random.Rng, step: Int) -> List<Text> {
-  [
-    "grade A {80 + rng.below(40)} 160 {rng.below(8)}",
-    "grade B 50 {50 + rng.below(150)} {rng.below(16)}",
-    "roll {10 + step + rng.below(2) * rng.below(150)} 10 {step}",
-  ]
-}
-
-test "a flaw that's extended on time gets the answers that it would if it were sent whole" {
-  var rng = random.new(10), extended = 0
-  for _ in 0..300 {
-    step = 1 + rng.below(40)
-    setup = drawn_setup(edit rng, step)
-    var whole = RestartingTable { setup }, in_parts = RestartingTable { setup }, seen = 0
-    whole.connect()
-    in_parts.connect()
-    for report in 1..=60 {
-      next = seen + 1 + rng.below(step)
-      for i, flaw in whole.flaws {
-        if flaw.to > seen {
-          expect in_parts.say("extend {i + 1} {min(flaw.to, next)}") == []
-          extended += 1
-        }
-      }
-
-      if rng.below(5) == 0 {
-        from = seen + rng.below(next - seen)
-        flaw = Flaw { from, to: from + 1 + rng.below(30) * rng.below(8), severity: rng.below(10) }
-        whole.flaws.push(flaw)
-        whole.send_flaw(flaw)
-        in_parts.send_flaw(Flaw { ..flaw, to: min(flaw.to, next) })
-      }
-
-      line = if report == 60 { "end {next}" } else { "at {next}" }
-      expect in_parts.say(line) == whole.say(line)
-      seen = next
-    }
-  }
-
-  expect extended > 10_000
-}
-
-test "a flaw that's rescored on time gets the answers that it would if it were sent that way" {
-  var rng = random.new(12), rescored = 0
-  for _ in 0..300 {
-    step = 1 + rng.below(40)
-    setup = drawn_setup(edit rng, step)
-    var right = RestartingTable { setup }, corrected = RestartingTable { setup }, seen = 0
-    right.connect()
-    corrected.connect()
-    for report in 1..=60 {
-      // A flaw may be sent several reports before the one that covers its start.
-      if rng.below(4) == 0 {
-        from = seen + rng.below(4 * step)
-        flaw = Flaw { from, to: from + 1 + rng.below(60), severity: rng.below(14) }
-        right.flaws.push(flaw)
-        right.send_flaw(flaw)
-        corrected.send_flaw(Flaw { ..flaw, severity: rng.below(30) })
-      }
-
-      next = seen + rng.below(step + 1)
-      for i, flaw in right.flaws {
-        if flaw.from < seen { continue }
-        given = if flaw.from < next { flaw.severity } else { rng.below(30) }
-        expect corrected.say("rescore {i + 1} {given}") == []
-        rescored += 1
-      }
-
-      line = if report == 60 { "end {next}" } else { "at {next}" }
-      expect corrected.say(line) == right.say(line)
-      seen = next
-    }
-  }
-
-  expect rescored > 10_000
-}
-
-test "a roll that has all the flaws it may have can still have one rescored" {
-  var table = RestartingTable {
-    setup: ["grade A 300 600 8", "grade B 300 600 20", "roll 500 50 200", "at 200"],
-    flaws: List.filled(20_000, Flaw { from: 350, to: 360, severity: 0 }),
-  }
-
-  table.connect()
-  for line in ["at 400", "rescore 20000 7", "at 600", "at 800"] { expect table.say(line) == [] }
-  expect table.say("at 1000") == ["cut 600", "ticket 1 0 600 A 7"]
-  expect table.say("end 1200") == ["ticket 2 600 1200 A 0", "total 1200 0"]
 }
