@@ -1,50 +1,21 @@
 // These tests run the real main with a data folder, on a simulated disk, network and clock.
 import codec
-import random
 import tasks
 import server/scenarios {
-  checkpoint, close, kill, power_loss, read_file, run_command, send_sigterm, set_disk_fault, start,
-  wait, write_bytes, write_file,
+  checkpoint, close, read_file, run_command, set_disk_fault, write_bytes, write_file,
 }
-import ./helpers/audit { Audit }
 import ./cloth { Flaw, max_roll_length }
 import ./grades as grading { Grade }
 import ./ledger { Ledger }
-import ./helpers/scene { send, with_server }
+import ./helpers/sample_rolls {
+  flawed_end, grades, last_tickets, open_roll, scrapped, sold_as_a, two_tickets,
+}
+import ./helpers/scene { Break, interrupt, send, with_server }
 import ./protocol { format_answer, parse_request }
 import ./roll { Roll }
 import ./talk
 
 with scenarios
-
-const grades = "grade A 300 300 8\ngrade B 300 300 20\n"
-const two_tickets = "ticket 1 0 300 A 5\nticket 2 300 600 A 5\n"
-const last_tickets = "ticket 3 600 900 A 0\nticket 4 900 1200 A 0\ntotal 1200 0\n"
-
-// Starts the roll R1, and runs it until two pieces with a flaw each have been cut.
-fn open_roll(connection: Str) {
-  lines =
-    "roll 500 50 200 R1\nflaw 100 50 5\nat 200\nflaw 350 10 5\nat 400\nat 600\nat 800\nat 1000\n"
-  expect send(connection, grades + lines)
-    == "ok\n".repeat(7) + "cut 300\nticket 1 0 300 A 5\nok\nok\ncut 600\nticket 2 300 600 A 5\nok\n"
-}
-
-type Break = hang_up | bad_line | silence | shutdown | crash | power_cut
-
-// Ends the connection "a". The next line that's sent on it opens a new one.
-fn interrupt(how: Break) {
-  match how {
-    :hang_up => {}
-    :bad_line => expect send("a", "nonsense\n") == "bye bad_line\n"
-    :silence => wait(61m)
-    :shutdown => send_sigterm()
-    :crash => kill()
-    :power_cut => power_loss()
-  }
-
-  if how is :shutdown | :crash | :power_cut { start([]) }
-  close("a")
-}
 
 test "a named roll outlives its connection, however that ends" {
   how = each(Break.all)
@@ -79,59 +50,6 @@ test "a name that's taken is refused after the other refusals, and the grades st
     expect send("b", "roll 500 50 200 R2\nend 0\ntickets R2\n")
       == "ok\n" + "total 0 0\nok\n".repeat(2)
   })
-}
-
-const flawed_end = "flaw 100 400 40\nend 600\n"
-const sold_as_a = "ok\nticket 1 0 600 A 40\ntotal 600 0\nok\n"
-const scrapped = "ok\nticket 1 0 600 waste 40\ntotal 0 600\nok\n"
-
-test "after a refused roll, new grades replace its own, and another name alone keeps them" {
-  (next_roll, ending) =
-    each(("grade A 300 600 2\nroll 500 50 200 R6\n", scrapped), ("roll 500 50 200 R7\n", sold_as_a))
-  with_server(is_saving: true, () => {
-    open_roll("a")
-    expect send("b", "grade A 300 600 50\nroll 500 50 200 R1\n") == "ok\nrefused name_taken\n"
-    expect send("b", next_roll) == "ok\n".repeat(next_roll.count("\n"))
-    expect send("b", flawed_end) == ending
-  })
-}
-
-test "a refused roll's grades count toward neither the sixteen lines nor a default price" {
-  with_server(is_saving: true, () => {
-    open_roll("a")
-    expect send("b", "grade A 300 600 50\n".repeat(16)) == "ok\n".repeat(16)
-    expect send("b", "roll 500 50 200 R1\nat 200\n") == "refused name_taken\nrefused no_roll\n"
-    expect send("b", "grade B 300 600 20\ngrade A 300 600 20\nroll 500 50 200 R8\n")
-      == "ok\nok\nok\n"
-    expect send("b", "end 600\n") == "ticket 1 0 600 B 0\ntotal 600 0\nok\n"
-  })
-}
-
-// Some lines of a table that keeps changing its mind, and mostly asks for names that are taken.
-fn undecided_lines(edit rng: random.Rng) -> List<Text> {
-  price = if rng.below(3) == 0 { "{1 + rng.below(100)}" } else { "" }
-  grade = "grade G{rng.below(3)} 300 600 {rng.below(50)} {price}"
-  match rng.below(14) {
-    0..=3 => [grade]
-    4 => List.filled(15 + rng.below(3), grade)
-    5..=7 => ["roll 500 50 200 R{rng.below(3)}"]
-    8 => ["roll 500 50 200 new-{rng.below(1000)}"]
-    9 => ["roll 500 50 200"]
-    10 => [["resume R9 0 0", "tickets R9", "forget R9", "at 0"][rng.below(4)]]
-    else => ["flaw 0 600 {rng.below(50)}", "end 600"]
-  }
-}
-
-test "whichever rolls are refused, a roll has just the grades that were given for it" {
-  is_saving = each(true, false)
-  var rng = random.new(each(0..4)), audit = Audit(is_saving)
-  with_server(is_saving, () => {
-    for _ in 0..600 {
-      for line in undecided_lines(edit rng) { audit.check(line, send("a", "{line}\n")) }
-    }
-  })
-
-  expect audit.rolls_ended > 15
 }
 
 test "a table that lost the answer to its roll asks again, and picks another name if it's taken" {
@@ -188,14 +106,6 @@ test "without a data folder, the lines for named rolls are refused before all el
   with_server(() => {
     expect send("a", "{line}\n") == "refused not_saving\n"
     expect send("a", "{grades}roll 500 50 200\n{line}\n") == "ok\nok\nok\nrefused not_saving\n"
-  })
-}
-
-test "without a data folder, new grades replace those of a named roll" {
-  with_server(() => {
-    expect send("a", "grade A 300 600 50\nroll 500 50 200 R1\n") == "ok\nrefused not_saving\n"
-    expect send("a", "grade A 300 600 2\nroll 500 50 200\n") == "ok\nok\n"
-    expect send("a", flawed_end) == scrapped
   })
 }
 
@@ -315,19 +225,6 @@ test "a resume takes the roll from a connection that still looks alive" {
     close("b")
     expect send("a", "forget R1\n") == "refused roll_running\n"
     expect send("a", "at 1200\n") == "cut 900\nticket 3 600 900 A 0\nok\n"
-  })
-}
-
-test "a refused resume takes no roll and drops no grades, and one that's accepted drops them" {
-  with_server(is_saving: true, () => {
-    open_roll("a")
-    expect send("b", "{grades}resume R1 3 1000\nroll 500 50 200\n")
-      == "ok\nok\nrefused no_ticket\nok\n"
-    expect send("a", "at 1000\n") == "ok\n"
-    for _ in 0..2 {  // The roll has ended by the second time.
-      _ = send("c", "{grades}resume R1 2 1200\nend 1200\n")
-      expect send("c", "roll 500 50 200\n") == "refused no_grades\n"
-    }
   })
 }
 

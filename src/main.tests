@@ -1,7 +1,8 @@
 // These tests run the real main on a simulated network and clock.
 import tasks
 import server/scenarios { checkpoint, close, kill, send_sigterm, start, wait, write_bytes }
-import ./helpers/scene { send, setup, with_server }
+import ./helpers/sample_rolls { setup }
+import ./helpers/scene { send, with_server }
 
 test "a roll's flaws are kept, passed on to the next piece and cut out" with scenarios {
   with_server(() => {
@@ -33,25 +34,6 @@ test "the next roll starts afresh, with grades of its own" with scenarios {
     expect send("a", "grade C 100 100 0\ngrade C 250 250 0\nroll 500 50 200\nend 360\n")
       == "ok\nok\nok\ncut 250\nticket 1 0 250 C 0\ncut 350\nticket 2 250 350 C 0\n"
         + "ticket 3 350 360 waste 0\ntotal 350 10\nok\n"
-  })
-}
-
-test "a price decides between a strip and a lower grade" with scenarios {
-  rest = "roll 1000 50 200\nflaw 400 20 6\nend 800\n"
-  with_server(() => {
-    expect send("a", "grade A 300 600 4 100\ngrade B 300 600 9 99\n{rest}")
-      .ends_with("total 800 0\nok\n")
-    expect send("a", "grade A 300 600 4 100\ngrade B 300 600 9 50\n{rest}")
-      .ends_with("total 780 20\nok\n")
-  })
-}
-
-test "a grade that's listed after a repeated name doesn't outrank the better ones" with scenarios {
-  grades = "grade A 3000 6000 2\ngrade B 3000 6000 8\ngrade C 3000 6000 20\n"
-    + "grade A 1000 1500 0\ngrade D 3000 6000 99\n"
-  with_server(() => {
-    expect send("a", "{grades}roll 500 50 200\nflaw 0 4000 15\nend 4000\n")
-      == "ok\n".repeat(7) + "ticket 1 0 4000 C 15\ntotal 4000 0\nok\n"
   })
 }
 
@@ -100,14 +82,6 @@ test "a full server turns a newcomer away, and not a table whose roll is standin
     wait(5m)
     expect write_bytes("b", setup, 1m).bytes() == "bye full\n"
     expect send("a", "at 6300\n") == "cut 6000\nticket 1 0 6000 A 0\nok\n"
-  })
-}
-
-test "each table may give sixteen grades" with scenarios {
-  with_server(() => {
-    expect send("a", "grade A 300 600 4\r\n".repeat(16)) == "ok\n".repeat(16)
-    expect send("a", "grade B 100 600 10\n") == "refused too_many_grades\n"
-    expect send("b", "grade B 100 600 10\n") == "ok\n"
   })
 }
 

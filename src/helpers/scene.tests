@@ -1,5 +1,5 @@
 // Runs the real main on a simulated disk, network and clock.
-import server/scenarios { write_bytes }
+import server/scenarios { close, kill, power_loss, send_sigterm, start, wait, write_bytes }
 import /src/main
 
 // A server that's saving keeps its rolls in mill/rolls. The disk starts with `files`.
@@ -14,5 +14,19 @@ pub fn send(connection: Str, text: Str) -> Text {
   write_bytes(connection, text, 1s).bytes().utf8_lossy()
 }
 
-// The first lines of README.md's example.
-pub const setup = "grade A 3000 6000 8\ngrade B 1500 6000 20\nroll 500 50 200\n"
+pub type Break = hang_up | bad_line | silence | shutdown | crash | power_cut
+
+// Ends the connection "a". The next line that's sent on it opens a new one.
+pub fn interrupt(how: Break) {
+  match how {
+    :hang_up => {}
+    :bad_line => expect send("a", "nonsense\n") == "bye bad_line\n"
+    :silence => wait(61m)
+    :shutdown => send_sigterm()
+    :crash => kill()
+    :power_cut => power_loss()
+  }
+
+  if how is :shutdown | :crash | :power_cut { start([]) }
+  close("a")
+}

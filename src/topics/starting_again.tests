@@ -3,7 +3,8 @@ import random
 import server/scenarios { close, kill, start }
 import /src/cloth { Flaw }
 import /src/helpers/restarting_table { RestartingTable }
-import /src/helpers/scene { send, setup, with_server }
+import /src/helpers/sample_rolls { setup }
+import /src/helpers/scene { send, with_server }
 
 with scenarios
 
