@@ -14,6 +14,11 @@ pub fn send(connection: Str, text: Str) -> Text {
   write_bytes(connection, text, 1s).bytes().utf8_lossy()
 }
 
+// Leaves out a last line that broke off.
+pub fn whole_lines(text: Str) -> List<Text> {
+  text.lines()[..text.count("\n")].map(line => "{line}")
+}
+
 pub type Break = hang_up | bad_line | silence | shutdown | crash | power_cut
 
 // Ends the connection "a". The next line that's sent on it opens a new one.
