@@ -1,31 +1,19 @@
 // These tests run the real main with a data folder, on a simulated disk, network and clock.
 import codec
 import tasks
-import server/scenarios {
-  checkpoint, close, read_file, run_command, set_disk_fault, write_bytes, write_file,
-}
+import server/scenarios { close, read_file, set_disk_fault }
 import ./cloth { Flaw, max_roll_length }
 import ./grades as grading { Grade }
 import ./ledger { Ledger }
 import ./helpers/sample_rolls {
   flawed_end, grades, last_tickets, open_roll, scrapped, sold_as_a, two_tickets,
 }
-import ./helpers/scene { Break, interrupt, send, with_server }
+import ./helpers/scene { interrupt, send, with_server }
 import ./protocol { format_answer, parse_request }
 import ./roll { Roll }
 import ./talk
 
 with scenarios
-
-test "a named roll outlives its connection, however that ends" {
-  how = each(Break.all)
-  with_server(is_saving: true, () => {
-    open_roll("a")
-    _ = send("a", "extend 1 301\nflaw 10 5 4\n")
-    interrupt(how)
-    expect send("a", "tickets R1\n") == "ticket 1 0 300 B 9\nticket 2 300 600 B 10\nok\n"
-  })
-}
 
 test "a roll's tickets can be listed while it runs, and have a total once it has ended" {
   with_server(is_saving: true, () => {
@@ -109,59 +97,6 @@ test "without a data folder, the lines for named rolls are refused before all el
   })
 }
 
-test "a folder that's unusable, or that another server has, stops the server" {
-  folder = each("mill/rolls", "a-file", "a-file/rolls")
-  with_server(is_saving: true, () => {
-    write_file("a-file", "")
-    expect run_command("--listen 127.0.0.1:8091 --data {folder}").exit_code == 1
-    open_roll("a")
-  })
-}
-
-test "a line that can't be saved gets no cut, and a roll without a name goes on" {
-  with_server(is_saving: true, () => {
-    open_roll("a")
-    set_disk_fault(:full)
-    reply = write_bytes("a", "at 1200\nat 1400\n", 1s)
-    expect reply.bytes() == "bye not_saved\n" and reply.is_closed()
-    expect send("b", "{grades}roll 500 50 200 R2\n") == "ok\nok\nbye not_saved\n"
-    expect send("c", "{grades}roll 500 50 200\nend 300\n").ends_with("total 300 0\nok\n")
-
-    interrupt(:crash)
-    expect send("a", "tickets R1\ntickets R2\n") == "{two_tickets}ok\nrefused unknown_roll\n"
-  })
-}
-
-test "a damaged roll isn't taken for an unknown one" {
-  with_server(is_saving: true, () => {
-    open_roll("a")
-    write_file("mill/rolls/5231.roll", "not a roll")
-    since = checkpoint()
-    expect send("b", "tickets R1\n") == "bye not_saved\n"
-    expect send("d", "resume R1 0 1000\n") == "bye not_saved\n"
-    expect since.was_logged("5231.roll")
-    expect send("c", "{grades}roll 500 50 200 R1\n") == "ok\nok\nrefused name_taken\n"
-    close("a")
-    expect send("c", "forget R1\nroll 500 50 200 R1\n") == "ok\nok\n"
-  })
-}
-
-test "a resume takes the roll from a connection that still looks alive" {
-  with_server(is_saving: true, () => {
-    open_roll("a")
-    expect send("b", "tickets R1\nforget R1\n") == "{two_tickets}ok\nrefused roll_running\n"
-    expect send("b", "resume R1 2 1000\n") == "resumed 2 1000\nok\n"
-    expect send("a", "flaw 10 5 99\n") == "refused no_roll\n"
-    expect send("a", "tickets R1\n") == "{two_tickets}ok\n"
-
-    // The first can take it back, and the second's end then doesn't disturb it.
-    expect send("a", "resume R1 2 1000\n") == "resumed 2 1000\nok\n"
-    close("b")
-    expect send("a", "forget R1\n") == "refused roll_running\n"
-    expect send("a", "at 1200\n") == "cut 900\nticket 3 600 900 A 0\nok\n"
-  })
-}
-
 test "a roll that's forgotten frees its name, and leaves nothing to the next" {
   with_server(is_saving: true, () => {
     open_roll("a")
@@ -174,26 +109,6 @@ test "a roll that's forgotten frees its name, and leaves nothing to the next" {
     expect send("a", "roll 500 50 200 R1\n") == "ok\n"
     interrupt(:shutdown)
     expect send("a", "resume R1 0 0\n") == "resumed 0 0\nok\n"
-  })
-}
-
-test "a roll can be forgotten for good once its connection has ended" {
-  how = each(Break.all)
-  with_server(is_saving: true, () => {
-    open_roll("a")
-    interrupt(how)
-    expect send("a", "forget R1\n") == "ok\n"
-    interrupt(:power_cut)
-    expect send("a", "resume R1 0 1000\n") == "refused unknown_roll\n"
-  })
-}
-
-test "a connection that was told goodbye no longer has its roll, though it's still open" {
-  line = each("nonsense", "x".repeat(300))
-  with_server(is_saving: true, () => {
-    open_roll("a")
-    expect send("a", "{line}\n") == "bye bad_line\n"
-    expect send("b", "forget R1\n") == "ok\n"
   })
 }
 

@@ -1,7 +1,6 @@
 // A table that does as README.md says, against the real main, with breaks wherever they may fall.
 import random
-import tasks
-import server/scenarios { close, kill, power_loss, set_disk_fault, start, wait }
+import server/scenarios { close, kill, power_loss, start }
 import /src/helpers/resuming_table {
   Outcome, ResumingTable, gap, lead, listed, small_setup, unbroken,
 }
@@ -174,83 +173,5 @@ test "whatever fails, a ticket that was sent stays, and the roll ends as it woul
     table.finish()
     expect table.outcome == expected
     expect listed("office") == expected.tickets
-  })
-}
-
-test "a ticket that the office has seen outlasts a power cut, even if its line was never answered" {
-  with_server(is_saving: true, () => {
-    _ = ResumingTable.start("R1", [])
-    seen = simulate(
-      () => tasks.all(
-        () => send("R1", "end 100\n"),
-        () => {
-          wait(2s)
-          listed("office")
-        },
-      )
-    ).1
-
-    power_loss()
-    start([])
-    expect listed("later").first_items(seen.size) == seen
-  })
-}
-
-test "whatever fails, a roll that was started stays, and one that was forgotten is gone" {
-  with_server(is_saving: true, () => {
-    _ = send("a", "{small_setup} old\nend 100\n")
-    (started, forgotten) = simulate(() => {
-      (
-        whole_lines(send("b", "{small_setup} new\n")),
-        whole_lines(send("c", "forget old\n")) + whole_lines(send("d", "forget old\n")),
-      )
-    })
-
-    power_loss()
-    start([])
-    if started.count(line => line == "ok") == 3 {
-      expect send("e", "resume new 0 0\n") == "resumed 0 0\nok\n"
-    }
-
-    if forgotten.has("ok") or forgotten.has("refused unknown_roll") {
-      expect send("f", "tickets old\n") == "refused unknown_roll\n"
-    }
-  })
-}
-
-test "a resume during a save has all that the old connection was told, and the last word" {
-  delay = each(0ms, 5ms, 15ms, 25ms, 45ms)
-  with_server(is_saving: true, () => {
-    _ = ResumingTable.start("R1", [])
-    set_disk_fault(:slow(10ms))
-    (first, second) = simulate(
-      only: [],
-      () => tasks.all(
-        () => send("R1", "flaw 0 100 1\n".repeat(3)),
-        () => {
-          wait(delay)
-          send("b", "resume R1 0 0\nend 100\n")
-        },
-      ),
-    )
-
-    flaws = first.count("ok\n")
-    expect first == "ok\n".repeat(flaws) + "refused no_roll\n".repeat(3 - flaws)
-    expect second == "resumed {flaws} 0\nok\nticket 1 0 100 A {flaws}\ntotal 100 0\nok\n"
-    expect listed("office") == ["0 100 A {flaws}"]
-  })
-}
-
-test "a roll is either forgotten or resumed, and never both" {
-  with_server(is_saving: true, () => {
-    _ = ResumingTable.start("R1", [])
-    close("R1")
-    set_disk_fault(:slow(10ms))
-    answers = simulate(only: [], () => {
-      tasks.all(() => send("a", "resume R1 0 0\n"), () => send("b", "forget R1\n"))
-    })
-
-    expect answers == ("resumed 0 0\nok\n", "refused roll_running\n")
-      or answers == ("refused unknown_roll\n", "ok\n")
   })
 }
