@@ -237,3 +237,15 @@ test "a roll that has all the flaws it may have can still have one rescored" {
   expect table.say("at 1000") == ["cut 600", "ticket 1 0 600 A 7"]
   expect table.say("end 1200") == ["ticket 2 600 1200 A 0", "total 1200 0"]
 }
+
+test "waste that's rescored into a piece counts as one" {
+  with_server(is_saving: true, () => {
+    expect send("a", "grade A 300 600 8\nroll 500 50 200 U4\nflaw 0 600 99\n") == "ok\nok\nok\n"
+    expect send("a", "at 200\nat 400\nat 600\nat 800\n") == "ok\n".repeat(4)
+    expect send("a", "at 1000\n") == "cut 600\nticket 1 0 600 waste 99\nok\n"
+    expect send("a", "rescore 1 8\n") == "regrade 1 0 600 A 8\nok\n"
+    expect send("a", "end 1200\n") == "ticket 2 600 1200 A 0\ntotal 1200 0\nok\n"
+    expect send("a", "resume U4 2 1200\n")
+      == "resumed 1 1200\nregrade 1 0 600 A 8\ntotal 1200 0\nok\n"
+  })
+}

@@ -103,3 +103,22 @@ test "whichever rolls are refused, a roll has just the grades that were given fo
 
   expect audit.rolls_ended > 15
 }
+
+test "a refused grade doesn't end its list" {
+  with_server(is_saving: true, () => {
+    expect send("a", "grade A 300 600 8\n".repeat(16)) == "ok\n".repeat(16)
+    expect send("a", "grade B 300 600 50\n".repeat(2)) == "refused too_many_grades\n".repeat(2)
+    expect send("a", "roll 500 50 200\n{flawed_end}") == "ok\n{scrapped}"
+  })
+}
+
+test "grades outlast several refusals, but not their roll" {
+  with_server(is_saving: true, () => {
+    expect send("a", "grade A 300 600 8\nroll 500 50 200 U1\nend 0\n") == "ok\nok\ntotal 0 0\nok\n"
+    expect send("a", "grade A 300 600 8\n") == "ok\n"
+    expect send("a", "roll 500 50 200 U1\n".repeat(2)) == "refused name_taken\n".repeat(2)
+    expect send("a", "forget U1\nroll 500 50 200 U1\n") == "ok\nok\n"
+    expect send("a", "end 600\n") == "ticket 1 0 600 A 0\ntotal 600 0\nok\n"
+    expect send("a", "roll 500 50 200\n") == "refused no_grades\n"
+  })
+}

@@ -134,3 +134,25 @@ test "10,000 rolls are kept, and no more" {
     expect send("c", "grade A 300 600 2\nroll 500 50 200\n{flawed_end}") == "ok\nok\n{scrapped}"
   })
 }
+
+test "a number is read by its value, and a name by its bytes" {
+  closing = "ticket 1 0 600 A 0\ntotal 600 0\nok\n"
+  with_server(is_saving: true, () => {
+    expect send("a", "grade A 300 600 8\nroll 0500 050 0200 007\n") == "ok\nok\n"
+    expect send("a", "end 0600\n") == closing
+    expect send("a", "tickets 007\n") == closing
+    expect send("a", "tickets 7\n") == "refused unknown_roll\n"
+  })
+}
+
+test "a bad line comes before not_saving" {
+  line = each(
+    "roll 500 50 200 waste",
+    "roll 500 50 451 U5",
+    "roll 500 50 200 U5 U6",
+    "resume U5 0 +1",
+    "tickets",
+    "FORGET U5",
+  )
+  with_server(() => { expect send("a", "{line}\n") == "bye bad_line\n" })
+}

@@ -110,3 +110,12 @@ test "a roll that's resumed straight after waste doesn't bet" {
         + "cut 13010\nticket 4 10010 13010 S 0\nticket 5 13010 15000 waste 0\ntotal 6000 9000\nok\n"
   })
 }
+
+test "only the latest resume says where the cloth stands" {
+  with_server(is_saving: true, () => {
+    expect send("a", "grade A 300 600 8\nroll 500 50 200 U3\nat 200\n") == "ok\nok\nok\n"
+    expect send("b", "resume U3 0 900\nat 400\n") == "resumed 0 200\nok\nrefused moved_back\n"
+    expect send("c", "resume U3 0 400\nat 349\n") == "resumed 0 200\nok\nrefused moved_back\n"
+    expect send("c", "at 350\n") == "ok\n"
+  })
+}

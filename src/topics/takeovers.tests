@@ -68,3 +68,16 @@ test "a roll is either forgotten or resumed, and never both" {
       or answers == ("refused unknown_roll\n", "ok\n")
   })
 }
+
+test "a table whose roll was taken starts afresh" {
+  closing = "ticket 1 0 600 A 0\ntotal 600 0\nok\n"
+  with_server(is_saving: true, () => {
+    expect send("a", "grade A 300 600 8\nroll 500 50 200 U2\nat 200\n") == "ok\nok\nok\n"
+    expect send("b", "resume U2 0 200\n") == "resumed 0 200\nok\n"
+    expect send("a", "roll 500 50 200\n") == "refused no_grades\n"
+    expect send("a", "grade B 300 600 20\nroll 500 50 200\nflaw 100 400 9\n") == "ok\nok\nok\n"
+    expect send("a", "end 600\n") == "ticket 1 0 600 B 9\ntotal 600 0\nok\n"
+    expect send("b", "end 600\n") == closing
+    expect send("b", "tickets U2\n") == closing
+  })
+}
