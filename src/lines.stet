@@ -1,14 +1,27 @@
 // README.md's two tables of lines, written for the claims. This shares no code with protocol.stet's
 // reading and writing, so that one slip can't change both.
 import ./ledger { Ticket, Totals }
-import ./protocol { Answer, Command, Refusal, Request, Resumption }
+import ./protocol { Answer, Refusal, Request, Resumption }
 import ./roll { Closing }
 
-// Whether a line stands for the request.
-pub spec fn asks(line: [u8], request: Request) -> Bool {
+// Whether a line from the table stands for the request.
+pub spec fn spells(line: [u8], request: Request) -> Bool {
   words = line.word_list()
   is_utf8(line) and match request {
-    :command(command) => spells(line, command)
+    :command(:grade(grade)) => words.size == (if grade.price is none { 5 } else { 6 })
+      and words[0] == "grade"
+      and words[1] == grade.name
+      and is_number(words[2], grade.shortest)
+      and is_number(words[3], grade.longest)
+      and is_number(words[4], grade.max_points)
+      and (if grade.price is some(price) { is_number(words[5], price) })
+      and grade.shortest >= 50
+      and is_name(grade.name)
+    :command(:roll(machine)) => words.size == 4
+      and words[0] == "roll"
+      and is_number(words[1], machine.gap)
+      and is_number(words[2], machine.lead)
+      and is_number(words[3], machine.step)
     :named_roll(machine, name) => words.size == 5
       and words[0] == "roll"
       and is_number(words[1], machine.gap)
@@ -16,6 +29,22 @@ pub spec fn asks(line: [u8], request: Request) -> Bool {
       and is_number(words[3], machine.step)
       and words[4] == name
       and is_name(name)
+    :command(:flaw(flaw)) => words.size == 4
+      and words[0] == "flaw"
+      and is_number(words[1], flaw.from)
+      and is_number(words[2], flaw.to - flaw.from)
+      and is_number(words[3], flaw.severity)
+    :command(:extend(number, to)) => words.size == 3
+      and words[0] == "extend"
+      and is_number(words[1], number)
+      and is_number(words[2], to)
+    :command(:rescore(number, severity)) => words.size == 3
+      and words[0] == "rescore"
+      and is_number(words[1], number)
+      and is_number(words[2], severity)
+    :command(:at(traveled)) =>
+      words.size == 2 and words[0] == "at" and is_number(words[1], traveled)
+    :command(:end(length)) => words.size == 2 and words[0] == "end" and is_number(words[1], length)
     :resume(name, standing) => words.size == 4
       and words[0] == "resume"
       and words[1] == name
@@ -25,42 +54,6 @@ pub spec fn asks(line: [u8], request: Request) -> Bool {
     :tickets(name) =>
       words.size == 2 and words[0] == "tickets" and words[1] == name and is_name(name)
     :forget(name) => words.size == 2 and words[0] == "forget" and words[1] == name and is_name(name)
-  }
-}
-
-// Whether a line from the table stands for the command.
-pub spec fn spells(line: [u8], command: Command) -> Bool {
-  words = line.word_list()
-  is_utf8(line) and match command {
-    :grade(grade) => words.size == (if grade.price is none { 5 } else { 6 })
-      and words[0] == "grade"
-      and words[1] == grade.name
-      and is_number(words[2], grade.shortest)
-      and is_number(words[3], grade.longest)
-      and is_number(words[4], grade.max_points)
-      and (if grade.price is some(price) { is_number(words[5], price) })
-      and grade.shortest >= 50
-      and is_name(grade.name)
-    :roll(machine) => words.size == 4
-      and words[0] == "roll"
-      and is_number(words[1], machine.gap)
-      and is_number(words[2], machine.lead)
-      and is_number(words[3], machine.step)
-    :flaw(flaw) => words.size == 4
-      and words[0] == "flaw"
-      and is_number(words[1], flaw.from)
-      and is_number(words[2], flaw.to - flaw.from)
-      and is_number(words[3], flaw.severity)
-    :extend(number, to) => words.size == 3
-      and words[0] == "extend"
-      and is_number(words[1], number)
-      and is_number(words[2], to)
-    :rescore(number, severity) => words.size == 3
-      and words[0] == "rescore"
-      and is_number(words[1], number)
-      and is_number(words[2], severity)
-    :at(traveled) => words.size == 2 and words[0] == "at" and is_number(words[1], traveled)
-    :end(length) => words.size == 2 and words[0] == "end" and is_number(words[1], length)
   }
 }
 

@@ -3,8 +3,8 @@ import ./cloth { Flaw, FlawNumber, Length, Points, Position }
 import ./grades { Price }
 import ./ledger { Ticket, Totals }
 import ./lines {
-  answer_lines, asks, closing_lines, cut_and_ticket, cut_lines, refusal_line, resumption_lines,
-  spells, ticket_line, ticket_lines,
+  answer_lines, closing_lines, cut_and_ticket, cut_lines, refusal_line, resumption_lines, spells,
+  ticket_line, ticket_lines,
 }
 import ./roll { Closing, Machine, Roll, Span }
 
@@ -88,46 +88,34 @@ pub table Refusal | ends_connection: Bool {
 // Returns none if the line isn't a request, or has a name or a number that isn't allowed.
 pub fn parse_request(line: [u8]) -> Request? {
   claim never panics
-  claim if result is some(request) { asks(line, request) }
+  claim if result is some(request) { spells(line, request) }
   claim every request: Request {
-    if asks(line, request) { result == request }
+    if spells(line, request) { result == request }
   }
 
-  if parse_command(line) is some(command) { return :command(command) }
   match (try line.utf8()).words().list() {
+    ["grade", name, shortest, longest, points] =>
+      :command(:grade(try parse_grade(name, shortest, longest, points, none)))
+    ["grade", name, shortest, longest, points, price_word] => {
+      price = try Price.of(try number(price_word))
+      :command(:grade(try parse_grade(name, shortest, longest, points, price)))
+    }
+    ["roll", gap, lead, step] => :command(:roll(try parse_machine(gap, lead, step)))
     ["roll", gap, lead, step, name] if is_name(name) =>
       :named_roll(try parse_machine(gap, lead, step), name)
+    ["flaw", from, length, severity] => :command(:flaw(try parse_flaw(from, length, severity)))
+    ["extend", flaw, to] =>
+      :command(:extend(try FlawNumber.of(try number(flaw)), try Position.of(try number(to))))
+    ["rescore", flaw, severity] =>
+      :command(:rescore(try FlawNumber.of(try number(flaw)), try Points.of(try number(severity))))
+    ["at", traveled] => :command(:at(try Position.of(try number(traveled))))
+    ["end", length] => :command(:end(try Position.of(try number(length))))
     ["resume", name, tickets, distance] if is_name(name) => :resume(name, Standing {
       tickets: try TicketCount.of(try number(tickets)),
       distance: try Position.of(try number(distance)),
     })
     ["tickets", name] if is_name(name) => :tickets(name)
     ["forget", name] if is_name(name) => :forget(name)
-    else => none
-  }
-}
-
-// Returns none if the line isn't a command, or has a number that's out of range.
-pub fn parse_command(line: [u8]) -> Command? {
-  claim never panics
-  claim if result is some(command) { spells(line, command) }
-  claim every command: Command {
-    if spells(line, command) { result == command }
-  }
-
-  match (try line.utf8()).words().list() {
-    ["grade", name, shortest, longest, points] =>
-      :grade(try parse_grade(name, shortest, longest, points, none))
-    ["grade", name, shortest, longest, points, price] =>
-      :grade(try parse_grade(name, shortest, longest, points, try Price.of(try number(price))))
-    ["roll", gap, lead, step] => :roll(try parse_machine(gap, lead, step))
-    ["flaw", from, length, severity] => :flaw(try parse_flaw(from, length, severity))
-    ["extend", flaw, to] =>
-      :extend(try FlawNumber.of(try number(flaw)), try Position.of(try number(to)))
-    ["rescore", flaw, severity] =>
-      :rescore(try FlawNumber.of(try number(flaw)), try Points.of(try number(severity)))
-    ["at", traveled] => :at(try Position.of(try number(traveled)))
-    ["end", length] => :end(try Position.of(try number(length)))
     else => none
   }
 }

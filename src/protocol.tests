@@ -1,7 +1,8 @@
 test "a grade's price is optional" {
   line = GradeLine { name: "1ª", shortest: 50, longest: 500_000, max_points: 0, price: none }
-  expect parse_command("grade 1ª 50 500000 0") == :grade(line)
-  expect parse_command(" grade  1ª 50 500000 0 9 ") == :grade(GradeLine { ..line, price: 9 })
+  expect parse_request("grade 1ª 50 500000 0") == :command(:grade(line))
+  expect parse_request(" grade  1ª 50 500000 0 9 ")
+    == :command(:grade(GradeLine { ..line, price: 9 }))
 }
 
 test "a grade that makes no sense isn't a command" {
@@ -20,20 +21,20 @@ test "a grade that makes no sense isn't a command" {
     "grade A\u{1b} 300 600 4",
     "grade abcdefghijklmnopqrstuvwxyz0123456 300 600 4",
   )
-  expect parse_command(line) is none
+  expect parse_request(line) is none
 }
 
 test "the other commands are read up to their limits" {
-  expect parse_command("roll 5000 4000 1000")
-    == :roll(Machine { gap: 5000, lead: 4000, step: 1000 })
-  expect parse_command("flaw 499990 10 0")
-    == :flaw(Flaw { from: 499_990, to: 500_000, severity: 0 })
-  expect parse_command("extend 1 0") == :extend(1, 0)
-  expect parse_command("extend 20000 500000") == :extend(20_000, 500_000)
-  expect parse_command("rescore 1 0") == :rescore(1, 0)
-  expect parse_command("rescore 20000 1000000") == :rescore(20_000, 1_000_000)
-  expect parse_command("at 0") == :at(0)
-  expect parse_command("end 500000") == :end(500_000)
+  expect parse_request("roll 5000 4000 1000")
+    == :command(:roll(Machine { gap: 5000, lead: 4000, step: 1000 }))
+  expect parse_request("flaw 499990 10 0")
+    == :command(:flaw(Flaw { from: 499_990, to: 500_000, severity: 0 }))
+  expect parse_request("extend 1 0") == :command(:extend(1, 0))
+  expect parse_request("extend 20000 500000") == :command(:extend(20_000, 500_000))
+  expect parse_request("rescore 1 0") == :command(:rescore(1, 0))
+  expect parse_request("rescore 20000 1000000") == :command(:rescore(20_000, 1_000_000))
+  expect parse_request("at 0") == :command(:at(0))
+  expect parse_request("end 500000") == :command(:end(500_000))
 }
 
 test "a line that's past a limit isn't a command" {
@@ -56,10 +57,10 @@ test "a line that's past a limit isn't a command" {
     "at 500001",
     "end",
   )
-  expect parse_command(line) is none
+  expect parse_request(line) is none
 }
 
-test "no line makes the parser panic" (line: List<u8>) { _ = parse_command(line) }
+test "no line makes the parser panic" (line: List<u8>) { _ = parse_request(line) }
 
 test "a roll's name is formed like a grade's" {
   expect parse_request("roll 500 50 200 ../1ª")

@@ -3,7 +3,7 @@ import net
 import tasks
 import server/listener { Connection }
 import ./desk { Desk }
-import ./lines { answer_lines, asks, refusal_line }
+import ./lines { answer_lines, refusal_line, spells }
 import ./protocol { Request, format_answer, format_refusal, max_line_size, parse_request }
 import ./shelf { Shelf }
 
@@ -26,8 +26,8 @@ data Reply { text: Text, is_last: Bool }
 
 fn reply_to(edit desk: Desk, line: [u8]) -> Reply {
   // A line is run once, as the request that it spells.
-  claim before Desk.run(_, request) { asks(line, request) and not Desk.run called }
-  claim Desk.run called or every request: Request { not asks(line, request) }
+  claim before Desk.run(_, request) { spells(line, request) and not Desk.run called }
+  claim Desk.run called or every request: Request { not spells(line, request) }
 
   claim every Desk.run returned answer {
     result.text == answer_lines(answer) and not result.is_last
