@@ -16,6 +16,9 @@ pub data Flaw { from: Position, to: Position, severity: Points } where from < to
 // A roll's flaws are numbered in the order that they were reported.
 pub type FlawNumber = Int where 1 <= it <= max_flaws
 
+// What a `flaw`, `extend` or `rescore` line does to a roll's flaws.
+pub type FlawChange = add(Flaw) | extend(FlawNumber, Position) | rescore(FlawNumber, Points)
+
 // A flaw counts in full against every stretch of cloth that holds any of it.
 pub fn Flaw.touches(self, from: Position, to: Position) -> Bool { @from < to and from < @to }
 

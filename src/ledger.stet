@@ -1,5 +1,5 @@
 // A roll's flaws and tickets. Whoever chooses the cuts, the lengths and the grades come from here.
-import ./cloth { Flaw, Points, Position, penalty }
+import ./cloth { Flaw, FlawChange, Position, penalty }
 import ./grades { Grade, best_grade, is_best, is_deserved }
 
 // A stretch between two cuts. It's waste if it has no grade.
@@ -43,24 +43,6 @@ spec fn grew_from(before: Flaw, after: Flaw) -> Bool {
   after.from == before.from and after.to >= before.to
 }
 
-// Whether the flaws are the same, except that the one at `index` now ends at `to`.
-pub spec fn is_extended(before: [Flaw], after: [Flaw], index: Int, to: Int) -> Bool {
-  after.size == before.size and every i, flaw in before {
-    if i == index {
-      grew_from(flaw, after[i]) and after[i].to == to and after[i].severity == flaw.severity
-    } else {
-      after[i] == flaw
-    }
-  }
-}
-
-// Whether the flaws are the same, except that the one at `index` now has that severity.
-pub spec fn is_rescored(before: [Flaw], after: [Flaw], index: Int, severity: Points) -> Bool {
-  after.size == before.size and every i, flaw in before {
-    after[i] == if i == index { Flaw { ..flaw, severity } } else { flaw }
-  }
-}
-
 // Whether the tickets cover a length of cloth, in order, with no gap and no overlap.
 pub spec fn covers(tickets: [Ticket], length: Int) -> Bool {
   length == start_of(tickets, tickets.size) and every i, ticket in tickets {
@@ -86,22 +68,60 @@ pub spec fn is_total_of(totals: Totals, tickets: [Ticket]) -> Bool {
       == tickets.sum(ticket => if ticket.grade is none { ticket.to - ticket.from } else { 0 })
 }
 
-// The tickets that share a centimeter with the flaw, in order.
-pub spec fn touched_by(flaw: Flaw, tickets: [Ticket]) -> [Ticket] {
-  tickets.filter(ticket => max(flaw.from, ticket.from) < min(flaw.to, ticket.to))
+// A change has to name a flaw that there is, and can't shorten it.
+pub spec fn can_change(flaws: [Flaw], change: FlawChange) -> Bool {
+  match change {
+    :add(_) => true
+    :extend(number, to) => number <= flaws.size and to >= flaws[number - 1].to
+    :rescore(number, _) => number <= flaws.size
+  }
 }
 
-// The tickets that share a centimeter with the flaw once it ends at `to`, and didn't before.
-pub spec fn newly_touched_by(flaw: Flaw, to: Int, tickets: [Ticket]) -> [Ticket] {
-  tickets.filter(
-    ticket => max(flaw.from, ticket.from) < min(to, ticket.to)
-      and not max(flaw.from, ticket.from) < min(flaw.to, ticket.to)
-  )
+// Whether the flaws differ by just that change: a new flaw, or one flaw's end or severity.
+pub spec fn is_changed(before: [Flaw], after: [Flaw], change: FlawChange) -> Bool {
+  can_change(before, change) and match change {
+    :add(flaw) => after == before + [flaw]
+    :extend(number, to) => is_replaced(before, after, number, Flaw { ..before[number - 1], to })
+    :rescore(number, severity) =>
+      is_replaced(before, after, number, Flaw { ..before[number - 1], severity })
+  }
 }
 
-// The tickets whose points change when the flaw gets that severity.
-pub spec fn rescored_by(flaw: Flaw, severity: Int, tickets: [Ticket]) -> [Ticket] {
-  if severity == flaw.severity { [] } else { touched_by(flaw, tickets) }
+spec fn is_replaced(before: [Flaw], after: [Flaw], number: Int, flaw: Flaw) -> Bool {
+  after.size == before.size and every i, other in before {
+    after[i] == if i == number - 1 { flaw } else { other }
+  }
+}
+
+// Whether `regrades` are just the tickets that the change is due to correct, in order, marked and
+// as they now stand, and no other ticket has changed.
+pub spec fn are_regrades_for(
+  regrades: [Ticket],
+  before: Ledger,
+  after: Ledger,
+  change: FlawChange,
+) -> Bool {
+  regrades == after.tickets.filter(ticket => is_due_regrade(ticket, before.flaws, change))
+    and (every ticket in regrades { ticket.is_regraded })
+    and after.tickets.size == before.tickets.size
+    and every i, ticket in after.tickets { ticket == before.tickets[i] or regrades.has(ticket) }
+}
+
+// A ticket is due one if the change puts a flaw in it, or gives one of its flaws another severity.
+spec fn is_due_regrade(ticket: Ticket, flaws: [Flaw], change: FlawChange) -> Bool {
+  match change {
+    :add(flaw) => overlaps(ticket, flaw.from, flaw.to)
+    :extend(number, to) => flaws.get(number - 1) is some(flaw)
+      and overlaps(ticket, flaw.from, to)
+      and not overlaps(ticket, flaw.from, flaw.to)
+    :rescore(number, severity) => flaws.get(number - 1) is some(flaw)
+      and overlaps(ticket, flaw.from, flaw.to)
+      and severity != flaw.severity
+  }
+}
+
+spec fn overlaps(ticket: Ticket, from: Int, to: Int) -> Bool {
+  max(from, ticket.from) < min(to, ticket.to)
 }
 
 pub fn Ledger.new(take grades: List<Grade>, take flaws: List<Flaw> = []) -> Ledger {
@@ -125,74 +145,62 @@ pub fn Ledger.issue(edit self, to: Position, is_regraded: Bool = false) -> Ticke
   ticket
 }
 
-// Records a flaw. If it comes so late that its cloth already has tickets, this corrects those and
-// returns them.
-pub fn Ledger.add_flaw(edit self, flaw: Flaw) -> List<Ticket> {
-  claim @flaws == old @flaws + [flaw]
+// Adds, extends or rescores a flaw. If that comes so late that its cloth already has tickets, this
+// corrects those and returns them.
+pub fn Ledger.change_flaws(edit self, change: FlawChange) -> List<Ticket> {
+  proved require can_change(@flaws, change)
+  claim is_changed(old @flaws, @flaws, change)
+  claim are_regrades_for(result, old self, self, change)
 
-  // Every ticket that changes is returned.
-  claim @tickets.size == (old @tickets).size
-  claim every i, ticket in @tickets { ticket == (old @tickets)[i] or result.has(ticket) }
-
-  claim every ticket in result { @tickets.has(ticket) and ticket.is_regraded }
-  claim result == touched_by(flaw, @tickets)
-
-  @flaws.push(flaw)
+  correction = apply(change, edit @flaws) else return []
+  var regrades = List<Ticket>()
   for edit ticket in @tickets {
-    if flaw.touches(ticket.from, ticket.to) { ticket.add_points(flaw.severity, @grades) }
+    if correction.reaches(ticket) {
+      ticket.regrade(ticket.points + correction.points, @grades)
+      regrades.push(ticket)
+    }
   }
 
-  @tickets.filter(ticket => flaw.touches(ticket.from, ticket.to))
+  regrades
 }
 
-// Moves a flaw's end on. If that takes it into tickets that held none of it, this corrects those
-// and returns them.
-pub fn Ledger.extend_flaw(edit self, index: Int, to: Position) -> List<Ticket> {
-  proved require 0 <= index < @flaws.size and to >= @flaws[index].to
-  claim is_extended(old @flaws, @flaws, index, to)
+// What a change means for the tickets that are already out.
+data Correction {
+  flaw: Flaw,  // as it now is
+  counted_to: Position = 0,  // a ticket that starts before here is right as it is
+  points: Int,  // what each other one that the flaw touches gains, or loses if it's negative
+}
 
-  // Every ticket that changes is returned.
-  claim @tickets.size == (old @tickets).size
-  claim every i, ticket in @tickets { ticket == (old @tickets)[i] or result.has(ticket) }
+fn Correction.reaches(self, ticket: Ticket) -> Bool {
+  @counted_to <= ticket.from and @flaw.touches(ticket.from, ticket.to)
+}
 
-  claim every ticket in result { @tickets.has(ticket) and ticket.is_regraded }
-  claim result == newly_touched_by((old @flaws)[index], to, @tickets)
+// Returns none for a rescore that repeats the flaw's severity.
+fn apply(change: FlawChange, edit flaws: List<Flaw>) -> Correction? {
+  proved require can_change(flaws, change)
 
-  flaw = @flaws[index]
-  @flaws[index] = Flaw { ..flaw, to }
-  for edit ticket in @tickets {
-    if flaw.to <= ticket.from < to { ticket.add_points(flaw.severity, @grades) }
+  match change {
+    :add(flaw) => {
+      flaws.push(flaw)
+      Correction { flaw, points: flaw.severity }
+    }
+    :extend(number, to) => {
+      before = flaws[number - 1]
+      flaws[number - 1] = Flaw { ..before, to }
+      Correction { flaw: flaws[number - 1], counted_to: before.to, points: before.severity }
+    }
+    :rescore(number, severity) => {
+      before = flaws[number - 1]
+      if severity == before.severity { return none }
+      flaws[number - 1] = Flaw { ..before, severity }
+      Correction { flaw: flaws[number - 1], points: severity - before.severity }
+    }
   }
-
-  @tickets.filter(ticket => flaw.to <= ticket.from < to)
 }
 
-// Gives a flaw a new severity. If that changes the points of any tickets, this corrects those and
-// returns them.
-pub fn Ledger.rescore_flaw(edit self, index: Int, severity: Points) -> List<Ticket> {
-  proved require 0 <= index < @flaws.size
-  claim is_rescored(old @flaws, @flaws, index, severity)
-
-  // Every ticket that changes is returned.
-  claim @tickets.size == (old @tickets).size
-  claim every i, ticket in @tickets { ticket == (old @tickets)[i] or result.has(ticket) }
-
-  claim every ticket in result { @tickets.has(ticket) and ticket.is_regraded }
-  claim result == rescored_by((old @flaws)[index], severity, @tickets)
-
-  flaw = @flaws[index]
-  if severity == flaw.severity { return [] }
-  @flaws[index] = Flaw { ..flaw, severity }
-  for edit ticket in @tickets {
-    if flaw.touches(ticket.from, ticket.to) { ticket.add_points(severity - flaw.severity, @grades) }
-  }
-
-  @tickets.filter(ticket => flaw.touches(ticket.from, ticket.to))
-}
-
-fn Ticket.add_points(edit self, points: Int, grades: [Grade]) {
-  @points += points
-  @grade = best_grade(grades, @to - @from, @points)
+fn Ticket.regrade(edit self, points: Int, grades: [Grade]) {
+  @points = points
+  @grade = best_grade(grades, @to - @from, points)
   @is_regraded = true
 }
 

@@ -7,7 +7,7 @@ fn describe(ticket: Ticket) -> Text {
 
 test "a flaw that ends or starts at a cut counts on one side only" {
   var ledger = Ledger([first, second])
-  expect ledger.add_flaw(Flaw { from: 400, to: 420, severity: 11 }) == []
+  expect ledger.change_flaws(:add(Flaw { from: 400, to: 420, severity: 11 })) == []
   expect describe(ledger.issue(400)) == "1: 0-400 A 0"
   expect describe(ledger.issue(420)) == "2: 400-420 waste 11"
   expect describe(ledger.issue(620)) == "3: 420-620 B 0"
@@ -16,8 +16,8 @@ test "a flaw that ends or starts at a cut counts on one side only" {
 
 test "a flaw that's cut in two counts in full on both sides" {
   var ledger = Ledger([first, second])
-  _ = ledger.add_flaw(Flaw { from: 399, to: 401, severity: 3 })
-  _ = ledger.add_flaw(Flaw { from: 10, to: 11, severity: 2 })
+  _ = ledger.change_flaws(:add(Flaw { from: 399, to: 401, severity: 3 }))
+  _ = ledger.change_flaws(:add(Flaw { from: 10, to: 11, severity: 2 }))
   expect describe(ledger.issue(400)) == "1: 0-400 B 5"
   expect describe(ledger.issue(800)) == "2: 400-800 A 3"
 }
@@ -26,9 +26,9 @@ test "a late flaw corrects the tickets that it touches, and counts against the n
   var ledger = Ledger([first, second])
   for to in [400, 800, 1200] { _ = ledger.issue(to) }
 
-  corrected = ledger.add_flaw(Flaw { from: 400, to: 1201, severity: 6 })
+  corrected = ledger.change_flaws(:add(Flaw { from: 400, to: 1201, severity: 6 }))
   expect corrected.map(describe) == ["2: 400-800 B 6", "3: 800-1200 B 6"]
-  expect ledger.add_flaw(Flaw { from: 799, to: 800, severity: 5 }).map(describe)
+  expect ledger.change_flaws(:add(Flaw { from: 799, to: 800, severity: 5 })).map(describe)
     == ["2: 400-800 waste 11"]
   expect describe(ledger.issue(1600)) == "4: 1200-1600 B 6"
   expect ledger.totals() == Totals { pieces: 1200, waste: 400 }
@@ -36,34 +36,35 @@ test "a late flaw corrects the tickets that it touches, and counts against the n
 
 test "a flaw that's extended late counts once in each ticket, and in the next" {
   var ledger = Ledger([first, second])
-  _ = ledger.add_flaw(Flaw { from: 390, to: 400, severity: 6 })
+  _ = ledger.change_flaws(:add(Flaw { from: 390, to: 400, severity: 6 }))
   for to in [400, 800, 1200] { _ = ledger.issue(to) }
 
-  expect ledger.extend_flaw(0, 801).map(describe) == ["2: 400-800 B 6", "3: 800-1200 B 6"]
-  expect ledger.extend_flaw(0, 1201) == []
+  expect ledger.change_flaws(:extend(1, 801)).map(describe) == ["2: 400-800 B 6", "3: 800-1200 B 6"]
+  expect ledger.change_flaws(:extend(1, 1201)) == []
   expect describe(ledger.tickets[0]) == "1: 0-400 B 6"
   expect describe(ledger.issue(1600)) == "4: 1200-1600 B 6"
 }
 
 test "a ticket remembers a regrade, even one that changed nothing" {
   var ledger = Ledger([first, second])
-  _ = ledger.add_flaw(Flaw { from: 10, to: 20, severity: 1 })
+  _ = ledger.change_flaws(:add(Flaw { from: 10, to: 20, severity: 1 }))
   for to in [400, 800, 1200, 1600] { _ = ledger.issue(to) }
 
-  _ = ledger.extend_flaw(0, 401)
-  _ = ledger.add_flaw(Flaw { from: 1200, to: 1201, severity: 0 })
+  _ = ledger.change_flaws(:extend(1, 401))
+  _ = ledger.change_flaws(:add(Flaw { from: 1200, to: 1201, severity: 0 }))
   expect ledger.tickets.map(ticket => ticket.is_regraded) == [false, true, false, true]
 }
 
 test "a flaw that's rescored late corrects its tickets, down or up, and counts anew in the next" {
   var ledger = Ledger([first, second])
-  _ = ledger.add_flaw(Flaw { from: 400, to: 1201, severity: 1 })
-  _ = ledger.add_flaw(Flaw { from: 500, to: 510, severity: 5 })
+  _ = ledger.change_flaws(:add(Flaw { from: 400, to: 1201, severity: 1 }))
+  _ = ledger.change_flaws(:add(Flaw { from: 500, to: 510, severity: 5 }))
   for to in [400, 800, 1200] { _ = ledger.issue(to) }
 
-  expect ledger.rescore_flaw(0, 6).map(describe) == ["2: 400-800 waste 11", "3: 800-1200 B 6"]
+  expect ledger.change_flaws(:rescore(1, 6)).map(describe)
+    == ["2: 400-800 waste 11", "3: 800-1200 B 6"]
   expect ledger.totals() == Totals { pieces: 800, waste: 400 }
-  expect ledger.rescore_flaw(0, 2).map(describe) == ["2: 400-800 B 7", "3: 800-1200 A 2"]
+  expect ledger.change_flaws(:rescore(1, 2)).map(describe) == ["2: 400-800 B 7", "3: 800-1200 A 2"]
   expect describe(ledger.issue(1600)) == "4: 1200-1600 A 2"
   expect ledger.totals() == Totals { pieces: 1600, waste: 0 }
   expect ledger.tickets.map(ticket => ticket.is_regraded) == [false, true, true, false]
@@ -73,6 +74,6 @@ test "a flaw that's given the severity it has changes nothing" {
   var ledger = Ledger([first, second], [Flaw { from: 10, to: 20, severity: 3 }])
   _ = ledger.issue(400)
   before = ledger
-  expect ledger.rescore_flaw(0, 3) == []
+  expect ledger.change_flaws(:rescore(1, 3)) == []
   expect ledger == before
 }

@@ -29,16 +29,16 @@ pub spec fn spells(line: [u8], request: Request) -> Bool {
       and is_number(words[3], machine.step)
       and words[4] == name
       and is_name(name)
-    :command(:flaw(flaw)) => words.size == 4
+    :command(:flaw(:add(flaw))) => words.size == 4
       and words[0] == "flaw"
       and is_number(words[1], flaw.from)
       and is_number(words[2], flaw.to - flaw.from)
       and is_number(words[3], flaw.severity)
-    :command(:extend(number, to)) => words.size == 3
+    :command(:flaw(:extend(number, to))) => words.size == 3
       and words[0] == "extend"
       and is_number(words[1], number)
       and is_number(words[2], to)
-    :command(:rescore(number, severity)) => words.size == 3
+    :command(:flaw(:rescore(number, severity))) => words.size == 3
       and words[0] == "rescore"
       and is_number(words[1], number)
       and is_number(words[2], severity)

@@ -1,5 +1,5 @@
 // The lines that a table sends and receives. README.md describes each one.
-import ./cloth { Flaw, FlawNumber, Length, Points, Position }
+import ./cloth { Flaw, FlawChange, FlawNumber, Length, Points, Position }
 import ./grades { Price }
 import ./ledger { Ticket, Totals }
 import ./lines {
@@ -26,9 +26,7 @@ pub data GradeLine {
 pub type Command =
   | grade(GradeLine)
   | roll(Machine)
-  | flaw(Flaw)
-  | extend(FlawNumber, Position)
-  | rescore(FlawNumber, Points)
+  | flaw(FlawChange)
   | at(Position)
   | end(Position)
 
@@ -103,11 +101,13 @@ pub fn parse_request(line: [u8]) -> Request? {
     ["roll", gap, lead, step] => :command(:roll(try parse_machine(gap, lead, step)))
     ["roll", gap, lead, step, name] if is_name(name) =>
       :named_roll(try parse_machine(gap, lead, step), name)
-    ["flaw", from, length, severity] => :command(:flaw(try parse_flaw(from, length, severity)))
+    ["flaw", from, length, severity] =>
+      :command(:flaw(:add(try parse_flaw(from, length, severity))))
     ["extend", flaw, to] =>
-      :command(:extend(try FlawNumber.of(try number(flaw)), try Position.of(try number(to))))
-    ["rescore", flaw, severity] =>
-      :command(:rescore(try FlawNumber.of(try number(flaw)), try Points.of(try number(severity))))
+      :command(:flaw(:extend(try FlawNumber.of(try number(flaw)), try Position.of(try number(to)))))
+    ["rescore", flaw, severity] => :command(
+      :flaw(:rescore(try FlawNumber.of(try number(flaw)), try Points.of(try number(severity))))
+    )
     ["at", traveled] => :command(:at(try Position.of(try number(traveled))))
     ["end", length] => :command(:end(try Position.of(try number(length))))
     ["resume", name, tickets, distance] if is_name(name) => :resume(name, Standing {

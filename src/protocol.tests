@@ -28,11 +28,11 @@ test "the other commands are read up to their limits" {
   expect parse_request("roll 5000 4000 1000")
     == :command(:roll(Machine { gap: 5000, lead: 4000, step: 1000 }))
   expect parse_request("flaw 499990 10 0")
-    == :command(:flaw(Flaw { from: 499_990, to: 500_000, severity: 0 }))
-  expect parse_request("extend 1 0") == :command(:extend(1, 0))
-  expect parse_request("extend 20000 500000") == :command(:extend(20_000, 500_000))
-  expect parse_request("rescore 1 0") == :command(:rescore(1, 0))
-  expect parse_request("rescore 20000 1000000") == :command(:rescore(20_000, 1_000_000))
+    == :command(:flaw(:add(Flaw { from: 499_990, to: 500_000, severity: 0 })))
+  expect parse_request("extend 1 0") == :command(:flaw(:extend(1, 0)))
+  expect parse_request("extend 20000 500000") == :command(:flaw(:extend(20_000, 500_000)))
+  expect parse_request("rescore 1 0") == :command(:flaw(:rescore(1, 0)))
+  expect parse_request("rescore 20000 1000000") == :command(:flaw(:rescore(20_000, 1_000_000)))
   expect parse_request("at 0") == :command(:at(0))
   expect parse_request("end 500000") == :command(:end(500_000))
 }

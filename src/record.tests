@@ -16,13 +16,17 @@ test "a roll reads back as it was saved, after every kind of line" {
       expect decode_roll(encode_roll(roll)) == roll
       from = rng.below(roll.traveled + 50)
       match rng.below(7) {
-        0 => _ = roll.add_flaw(Flaw { from, to: from + 1 + rng.below(40), severity: rng.below(8) })
+        0 => _ = roll.change_flaws(:add(Flaw {
+          from,
+          to: from + 1 + rng.below(40),
+          severity: rng.below(8),
+        }))
         1 if roll.ledger.flaws.size > 0 => {
           index = rng.below(roll.ledger.flaws.size)
-          _ = roll.extend_flaw(index, roll.ledger.flaws[index].to + rng.below(60))
+          _ = roll.change_flaws(:extend(index + 1, roll.ledger.flaws[index].to + rng.below(60)))
         }
         2 if roll.ledger.flaws.size > 0 =>
-          _ = roll.rescore_flaw(rng.below(roll.ledger.flaws.size), rng.below(16))
+          _ = roll.change_flaws(:rescore(rng.below(roll.ledger.flaws.size) + 1, rng.below(16)))
         else => _ = roll.advance(roll.traveled + rng.below(50))
       }
     }
@@ -37,7 +41,7 @@ test "a roll reads back as it was saved, after every kind of line" {
 
 test "a file that's cut short or has a changed byte isn't taken for a roll" {
   var roll = new_roll()
-  _ = roll.add_flaw(Flaw { from: 5, to: 9, severity: 3 })
+  _ = roll.change_flaws(:add(Flaw { from: 5, to: 9, severity: 3 }))
   _ = roll.finish(100)
   contents = encode_roll(roll)
   for i in 0..contents.size {

@@ -1,7 +1,7 @@
 // A roll on its way from the table to the knife. This decides when a planned cut is ordered.
-import ./cloth { Flaw, Points, Position }
+import ./cloth { FlawChange, Position }
 import ./grades { Grade }
-import ./ledger { Ledger, Ticket, Totals, is_total_of }
+import ./ledger { Ledger, Ticket, Totals, can_change, is_total_of }
 import ./planner { View, plan_cuts }
 
 pub type Span = Int where 1 <= it <= 5000
@@ -57,21 +57,11 @@ pub fn Roll.restore(
   Roll { machine, ledger, traveled, has_ended }
 }
 
-// Returns the tickets that the flaw came too late for, corrected.
-pub fn Roll.add_flaw(edit self, flaw: Flaw) -> List<Ticket> { @ledger.add_flaw(flaw) }
+// Returns the tickets that the change came too late for, corrected.
+pub fn Roll.change_flaws(edit self, change: FlawChange) -> List<Ticket> {
+  proved require can_change(@ledger.flaws, change)
 
-// Returns the tickets that the flaw's new end came too late for, corrected.
-pub fn Roll.extend_flaw(edit self, index: Int, to: Position) -> List<Ticket> {
-  proved require 0 <= index < @ledger.flaws.size and to >= @ledger.flaws[index].to
-
-  @ledger.extend_flaw(index, to)
-}
-
-// Returns the tickets that the flaw's new severity came too late for, corrected.
-pub fn Roll.rescore_flaw(edit self, index: Int, severity: Points) -> List<Ticket> {
-  proved require 0 <= index < @ledger.flaws.size
-
-  @ledger.rescore_flaw(index, severity)
+  @ledger.change_flaws(change)
 }
 
 // Moves the cloth on, and orders the cuts that can't wait for the next report. The others are left

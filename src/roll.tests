@@ -1,4 +1,5 @@
 import random
+import ./cloth { Flaw }
 import ./helpers/job { flawed_job }
 import ./helpers/model { model_choice, model_cuts, model_loss }
 
@@ -16,7 +17,7 @@ fn run_roll(machine: Machine, grades: [Grade], flaws: [Flaw], length: Position) 
   loop {
     next = min(roll.traveled + machine.step, length)
     for flaw in flaws {
-      if roll.traveled <= flaw.from < next { expect roll.add_flaw(flaw) == [] }
+      if roll.traveled <= flaw.from < next { expect roll.change_flaws(:add(flaw)) == [] }
     }
 
     if next == length { break }
@@ -57,7 +58,7 @@ test "a flaw that's longer than the gap is cut out as one strip" {
 
 test "a flaw beyond the table isn't acted on, and one beyond the roll's end counts for nothing" {
   var roll = Roll(usual, [first, second])
-  _ = roll.add_flaw(Flaw { from: 6500, to: 6600, severity: 99 })
+  _ = roll.change_flaws(:add(Flaw { from: 6500, to: 6600, severity: 99 }))
   expect roll.advance(6450).map(describe) == ["0-6000 A"]
   expect roll.finish(6500).last?.points == 0
 }
@@ -194,7 +195,7 @@ test "with 5 m in sight, a mill's rolls earn nearly what hindsight would, and fa
 
 fn worth_of_cuts(flaws: [Flaw], cuts: [Position]) -> Int {
   var ledger = Ledger([first, second])
-  for flaw in flaws { _ = ledger.add_flaw(flaw) }
+  for flaw in flaws { _ = ledger.change_flaws(:add(flaw)) }
   for cut in cuts { _ = ledger.issue(cut) }
   worth(ledger.tickets)
 }

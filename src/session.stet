@@ -1,10 +1,7 @@
 // What one table has said so far, and what each of its commands does.
-import ./cloth { Flaw, FlawNumber, Points, Position, max_flaws }
+import ./cloth { FlawChange, Position, max_flaws }
 import ./grades { Grade, default_price, is_default_price, max_grades }
-import ./ledger {
-  Ticket, covers, follows, is_extended, is_rescored, is_right, is_total_of, newly_touched_by,
-  rescored_by, touched_by,
-}
+import ./ledger { Ticket, are_regrades_for, covers, follows, is_changed, is_right, is_total_of }
 import ./protocol { Answer, Command, GradeLine, Refusal, Resumption, Standing }
 import ./roll { Machine, Roll, can_cut }
 
@@ -44,12 +41,12 @@ spec fn Session.due_refusal(self, command: Command) -> Refusal? {
   match (@running, command) {
     (none, :grade(_)) if @open_grades().size >= 16 => :too_many_grades
     (none, :roll(_)) if @next_grades.is_empty() => :no_grades
-    (none, :flaw(_) | :extend(_, _) | :rescore(_, _) | :at(_) | :end(_)) => :no_roll
+    (none, :flaw(_) | :at(_) | :end(_)) => :no_roll
     (some(_), :grade(_) | :roll(_)) => :roll_running
-    (some(roll), :flaw(_)) if roll.ledger.flaws.size >= 20_000 => :too_many_flaws
-    (some(roll), :extend(number, _) | :rescore(number, _)) if number > roll.ledger.flaws.size =>
-      :no_flaw
-    (some(roll), :extend(number, to)) if to < roll.ledger.flaws[number - 1].to => :moved_back
+    (some(roll), :flaw(:add(_))) if roll.ledger.flaws.size >= 20_000 => :too_many_flaws
+    (some(roll), :flaw(:extend(number, _) | :rescore(number, _)))
+      if number > roll.ledger.flaws.size => :no_flaw
+    (some(roll), :flaw(:extend(number, to))) if to < roll.ledger.flaws[number - 1].to => :moved_back
     (some(roll), :at(traveled) | :end(traveled)) if traveled < roll.traveled => :moved_back
     (some(roll), :at(traveled) | :end(traveled)) if @resumed_at - traveled > roll.machine.lead =>
       :moved_back
@@ -126,54 +123,14 @@ pub fn Session.run(edit self, command: Command) -> Answer fails Refusal uses not
       and @next_grades.is_empty()
   }
 
-  // A flaw within the quota goes in the ledger, and the table hears of every ticket that it
-  // changes. What it hears are the roll's own tickets: each one that the flaw touches, and no
-  // other.
-  claim if command is :flaw(flaw)
-      and old @running is some(before)
-      and before.ledger.flaws.size < max_flaws {
-    succeeds
-      and result is :regrades(tickets)
-      and @running is some(after)
-      and after.ledger.flaws == before.ledger.flaws + [flaw]
-      and after.ledger.tickets.size == before.ledger.tickets.size
-      and after.traveled == before.traveled
-      and tickets == touched_by(flaw, after.ledger.tickets)
-      and every i, ticket in after.ledger.tickets {
-        ticket == before.ledger.tickets[i] or tickets.has(ticket)
-      }
-  }
-
-  // An extension moves the end of that one flaw, which stays one flaw. The table hears of every
-  // ticket that changes: each one that the flaw newly touches, and no other.
-  claim if succeeds and command is :extend(number, to) {
+  // A `flaw`, `extend` or `rescore` changes just that, and the table hears of every regrade.
+  claim if succeeds and command is :flaw(change) {
     old @running is some(before)
       and result is :regrades(tickets)
       and @running is some(after)
-      and number <= before.ledger.flaws.size
-      and is_extended(before.ledger.flaws, after.ledger.flaws, number - 1, to)
-      and after.ledger.tickets.size == before.ledger.tickets.size
+      and is_changed(before.ledger.flaws, after.ledger.flaws, change)
+      and are_regrades_for(tickets, before.ledger, after.ledger, change)
       and after.traveled == before.traveled
-      and tickets == newly_touched_by(before.ledger.flaws[number - 1], to, after.ledger.tickets)
-      and every i, ticket in after.ledger.tickets {
-        ticket == before.ledger.tickets[i] or tickets.has(ticket)
-      }
-  }
-
-  // A rescore changes the severity of that one flaw, and nothing else about it. The table hears of
-  // every ticket that changes: each one that the flaw touches, unless the severity is the same.
-  claim if succeeds and command is :rescore(number, severity) {
-    old @running is some(before)
-      and result is :regrades(tickets)
-      and @running is some(after)
-      and number <= before.ledger.flaws.size
-      and is_rescored(before.ledger.flaws, after.ledger.flaws, number - 1, severity)
-      and after.ledger.tickets.size == before.ledger.tickets.size
-      and after.traveled == before.traveled
-      and tickets == rescored_by(before.ledger.flaws[number - 1], severity, after.ledger.tickets)
-      and every i, ticket in after.ledger.tickets {
-        ticket == before.ledger.tickets[i] or tickets.has(ticket)
-      }
   }
 
   // A report that doesn't go back is accepted, and the table hears of every ticket that it issues.
@@ -212,11 +169,7 @@ pub fn Session.run(edit self, command: Command) -> Answer fails Refusal uses not
       and ended.ledger.tickets == before.ledger.tickets + closing.tickets()
   }
 
-  // A ticket is marked once it has had a regrade, and not when it's issued.
-  claim if succeeds and result is :regrades(tickets) {
-    every ticket in tickets { ticket.is_regraded }
-  }
-
+  // A ticket that's just been issued has had no regrade.
   claim if succeeds and result is :cuts(tickets) {
     every ticket in tickets { not ticket.is_regraded }
   }
@@ -244,9 +197,7 @@ pub fn Session.run(edit self, command: Command) -> Answer fails Refusal uses not
   match command {
     :grade(line) => @add_grade(line)
     :roll(machine) => @start_roll(machine)
-    :flaw(flaw) => @add_flaw(flaw)
-    :extend(number, to) => @extend_flaw(number, to)
-    :rescore(number, severity) => @rescore_flaw(number, severity)
+    :flaw(change) => @change_flaws(change)
     :at(traveled) => @advance(traveled)
     :end(length) => @finish(length)
   }
@@ -270,23 +221,15 @@ fn Session.start_roll(edit self, machine: Machine) -> Answer {
   :done
 }
 
-fn Session.add_flaw(edit self, flaw: Flaw) -> Answer {
+fn Session.change_flaws(edit self, change: FlawChange) -> Answer {
   edit roll = @running else fail Refusal.no_roll
-  if roll.ledger.flaws.size >= max_flaws { fail Refusal.too_many_flaws }
-  :regrades(roll.add_flaw(flaw))
-}
-
-fn Session.extend_flaw(edit self, number: FlawNumber, to: Position) -> Answer {
-  edit roll = @running else fail Refusal.no_roll
-  flaw = roll.ledger.flaws.get(number - 1) else fail Refusal.no_flaw
-  if to < flaw.to { fail Refusal.moved_back }
-  :regrades(roll.extend_flaw(number - 1, to))
-}
-
-fn Session.rescore_flaw(edit self, number: FlawNumber, severity: Points) -> Answer {
-  edit roll = @running else fail Refusal.no_roll
-  if number > roll.ledger.flaws.size { fail Refusal.no_flaw }
-  :regrades(roll.rescore_flaw(number - 1, severity))
+  flaws = roll.ledger.flaws
+  match change {
+    :add(_) if flaws.size >= max_flaws => fail Refusal.too_many_flaws
+    :extend(number, _) | :rescore(number, _) if number > flaws.size => fail Refusal.no_flaw
+    :extend(number, to) if to < flaws[number - 1].to => fail Refusal.moved_back
+    else => :regrades(roll.change_flaws(change))
+  }
 }
 
 fn Session.advance(edit self, traveled: Position) -> Answer {

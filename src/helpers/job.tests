@@ -36,7 +36,7 @@ pub fn flawed_job(edit rng: random.Rng, max_sight: Int) -> Job {
 pub fn Job.report(self, edit roll: Roll, index: Int) -> List<Ticket> {
   traveled = @reports[index]
   for flaw in @flaws {
-    if roll.traveled <= flaw.from < traveled { expect roll.add_flaw(flaw) == [] }
+    if roll.traveled <= flaw.from < traveled { expect roll.change_flaws(:add(flaw)) == [] }
   }
 
   if index < @reports.size - 1 { return roll.advance(traveled) }

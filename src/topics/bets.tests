@@ -141,7 +141,7 @@ test "once a late flaw makes the last piece waste, the next isn't lost if it can
     for index in 0..job.reports.size {
       if roll.ledger.tickets.last() is some(last) and last.grade is not none and rng.below(4) == 0 {
         is_due = job.has_piece(last.to, first_end: roll.traveled + step - gap + lead)
-        _ = roll.add_flaw(Flaw { from: last.from, to: last.to, severity: 99 })
+        _ = roll.change_flaws(:add(Flaw { from: last.from, to: last.to, severity: 99 }))
       }
 
       if job.report(edit roll, index).first() is some(next) and is_due {
