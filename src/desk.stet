@@ -57,10 +57,7 @@ pub fn Desk.run(edit self, request: Request) -> Answer fails Refusal {
   @give_up_taken_roll()
   match request {
     :command(command) => @run_command(command)
-    :named_roll(machine, name) => @start(machine, name) catch refusal {
-      @session.close_grades()  // Only a named roll can be refused while there are grades for it.
-      fail refusal
-    }
+    :named_roll(machine, name) => @start(machine, name)
     :resume(name, standing) => @resume(name, standing)
     :tickets(name) => @list(name)
     :forget(name) => @forget(name)
@@ -105,16 +102,16 @@ fn Desk.run_and_save(edit self, command: Command) -> Answer fails Refusal {
 }
 
 fn Desk.start(edit self, machine: Machine, name: Str) -> Answer fails Refusal {
-  shelf = @shelf else fail Refusal.not_saving
-  var started = copy @session
-  answer = started.run(:roll(machine))
-  in_turn(name, () => {
-    shelf.add(name, started.roll())
-    @hold = Hold(name)
-  })
+  @session.try_roll(session => {
+    shelf = @shelf else fail Refusal.not_saving
+    answer = session.run(:roll(machine))
+    in_turn(name, () => {
+      shelf.add(name, session.roll())
+      @hold = Hold(name)
+    })
 
-  @session = started
-  answer
+    answer
+  })
 }
 
 fn Desk.resume(edit self, name: Str, standing: Standing) -> Answer fails Refusal {

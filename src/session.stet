@@ -5,51 +5,58 @@ import ./ledger { Ticket, are_regrades_for, covers, follows, is_changed, is_righ
 import ./protocol { Answer, Command, GradeLine, Refusal, Resumption, Standing }
 import ./roll { Machine, Roll, can_cut }
 
-pub type Session {
-  next_grades: List<Grade> = [],
-  are_grades_closed: Bool = false,  // whether those were given for a roll that was refused
-  running: Roll? = none,
-  resumed_at: Position = 0,  // where the cloth stood when the running roll was resumed, if it was
+pub type Session { stage: Stage = :gathering([]) }
+
+type Stage =
+  | gathering(List<Grade>)  // the next roll's grades so far
+  | refused(List<Grade>)    // those of a roll that was refused, until a `grade` starts a new list
+  | running(Running)
+
+type Running {
+  roll: Roll,
+  resumed_at: Position = 0,  // where the cloth stood when the roll was resumed, if it was
 }
-  claim @running is none or @next_grades.is_empty()
-  claim if @are_grades_closed { not @next_grades.is_empty() }
-  claim if @running is some(roll) { not roll.has_ended } else { @resumed_at == 0 }
+  claim not @roll.has_ended
 
 pub fn Session.new() -> Session {
-  claim result.running is none and result.next_grades.is_empty()
+  claim not result.has_roll() and result.grades().is_empty()
 
   Session {}
 }
 
-pub fn Session.has_roll(self) -> Bool { @running is not none }
+pub fn Session.has_roll(self) -> Bool { @stage is :running(_) }
 
-pub fn Session.roll(self) -> read Roll { @running else panic("no roll is running") }
+pub fn Session.roll(self) -> read Roll {
+  :running(running) = @stage else panic("no roll is running")
+  running.roll
+}
 
 // The grades that a roll would have if it started now.
-pub spec fn Session.grades(self) -> [Grade] { @next_grades }
+pub fn Session.grades(self) -> [Grade] {
+  if @stage is :gathering(grades) | :refused(grades) { grades } else { [] }
+}
 
 // The grades that another `grade` line would join.
 pub spec fn Session.open_grades(self) -> [Grade] {
-  if @are_grades_closed { [] } else { @next_grades }
+  if @stage is :gathering(grades) { grades } else { [] }
 }
-
-// Keeps the grades for another try at their roll, until a `grade` line starts a new list.
-pub fn Session.close_grades(edit self) { @are_grades_closed = not @next_grades.is_empty() }
 
 // Why a command has to be refused, if it does. The quotas are README.md's, and not the code's.
 spec fn Session.due_refusal(self, command: Command) -> Refusal? {
-  match (@running, command) {
-    (none, :grade(_)) if @open_grades().size >= 16 => :too_many_grades
-    (none, :roll(_)) if @next_grades.is_empty() => :no_grades
-    (none, :flaw(_) | :at(_) | :end(_)) => :no_roll
-    (some(_), :grade(_) | :roll(_)) => :roll_running
-    (some(roll), :flaw(:add(_))) if roll.ledger.flaws.size >= 20_000 => :too_many_flaws
-    (some(roll), :flaw(:extend(number, _) | :rescore(number, _)))
-      if number > roll.ledger.flaws.size => :no_flaw
-    (some(roll), :flaw(:extend(number, to))) if to < roll.ledger.flaws[number - 1].to => :moved_back
-    (some(roll), :at(traveled) | :end(traveled)) if traveled < roll.traveled => :moved_back
-    (some(roll), :at(traveled) | :end(traveled)) if @resumed_at - traveled > roll.machine.lead =>
-      :moved_back
+  :running(Running { roll, resumed_at }) = @stage else return match command {
+    :grade(_) => if @open_grades().size >= 16 { :too_many_grades } else { none }
+    :roll(_) => if @grades().is_empty() { :no_grades } else { none }
+    :flaw(_) | :at(_) | :end(_) => :no_roll
+  }
+
+  flaws = roll.ledger.flaws
+  match command {
+    :grade(_) | :roll(_) => :roll_running
+    :flaw(:add(_)) if flaws.size >= 20_000 => :too_many_flaws
+    :flaw(:extend(number, _) | :rescore(number, _)) if number > flaws.size => :no_flaw
+    :flaw(:extend(number, to)) if to < flaws[number - 1].to => :moved_back
+    :at(traveled) | :end(traveled) if traveled < roll.traveled => :moved_back
+    :at(traveled) | :end(traveled) if resumed_at - traveled > roll.machine.lead => :moved_back
     else => none
   }
 }
@@ -68,20 +75,20 @@ pub fn Session.run(edit self, command: Command) -> Answer fails Refusal uses not
   // Cuts only answer a report of distance, and at that distance each of them can be made.
   claim if succeeds and result is :cuts(tickets) {
     command is :at(traveled)
-      and old @running is some(roll)
+      and old @stage is :running(Running { roll, .. })
       and every ticket in tickets { can_cut(roll.machine, traveled, ticket.to) }
   }
 
   claim if succeeds and result is :closed(closing, _) {
     command is :end(length)
-      and old @running is some(roll)
+      and old @stage is :running(Running { roll, .. })
       and closing.totals.pieces + closing.totals.waste == length
       and every ticket in closing.cuts { can_cut(roll.machine, length, ticket.to) }
   }
 
   // Nor has a cut passed the knife, going by where the cloth stood at a resume.
-  claim if succeeds and old @running is some(roll) {
-    knife = old @resumed_at - roll.machine.gap
+  claim if succeeds and old @stage is :running(Running { roll, resumed_at }) {
+    knife = resumed_at - roll.machine.gap
     match result {
       :cuts(tickets) => every ticket in tickets { ticket.to >= knife }
       :closed(closing, _) => every ticket in closing.cuts { ticket.to >= knife }
@@ -92,10 +99,10 @@ pub fn Session.run(edit self, command: Command) -> Answer fails Refusal uses not
   // A roll runs with the limits, the prices and the machine that the table gave.
   claim if succeeds and command is :grade(line) {
     result is :done
-      and @running is none
-      and @next_grades.last() is some(grade)
-      and @next_grades == old @open_grades() + [grade]
-      and @open_grades() == @next_grades
+      and not @has_roll()
+      and @grades().last() is some(grade)
+      and @grades() == old @open_grades() + [grade]
+      and @open_grades() == @grades()
       and (grade.name, grade.shortest, grade.longest, grade.max_points)
         == (line.name, line.shortest, line.longest, line.max_points)
       and if line.price is some(price) {
@@ -108,26 +115,26 @@ pub fn Session.run(edit self, command: Command) -> Answer fails Refusal uses not
   // Grades come best first, so a new one never outranks an earlier one unless the table prices it.
   claim if succeeds and command is :grade(line) and line.price is none {
     (old @open_grades()).any(earlier => earlier.name == line.name)
-      or @next_grades.last() is some(grade)
+      or @grades().last() is some(grade)
         and every earlier in old @open_grades() { grade.price <= earlier.price }
   }
 
   claim if succeeds and command is :roll(machine) {
     result is :done
-      and @running is some(roll)
+      and @stage is :running(Running { roll, .. })
       and roll.machine == machine
       and roll.traveled == 0
-      and roll.ledger.grades == old @next_grades
+      and roll.ledger.grades == old @grades()
       and roll.ledger.flaws.is_empty()
       and roll.ledger.tickets.is_empty()
-      and @next_grades.is_empty()
+      and @grades().is_empty()
   }
 
   // A `flaw`, `extend` or `rescore` changes just that, and the table hears of every regrade.
   claim if succeeds and command is :flaw(change) {
-    old @running is some(before)
+    old @stage is :running(Running { roll: before, .. })
       and result is :regrades(tickets)
-      and @running is some(after)
+      and @stage is :running(Running { roll: after, .. })
       and is_changed(before.ledger.flaws, after.ledger.flaws, change)
       and are_regrades_for(tickets, before.ledger, after.ledger, change)
       and after.traveled == before.traveled
@@ -136,11 +143,11 @@ pub fn Session.run(edit self, command: Command) -> Answer fails Refusal uses not
   // A report that doesn't go back is accepted, and the table hears of every ticket that it issues.
   // Those are for the planned cuts that can't wait another step.
   claim if command is :at(traveled)
-      and old @running is some(before)
-      and traveled >= max(before.traveled, old @resumed_at - before.machine.lead) {
+      and old @stage is :running(Running { roll: before, resumed_at })
+      and traveled >= max(before.traveled, resumed_at - before.machine.lead) {
     succeeds
       and result is :cuts(tickets)
-      and @running is some(after)
+      and @stage is :running(Running { roll: after, .. })
       and after.traveled == traveled
       and after.ledger.flaws == before.ledger.flaws
       and after.ledger.tickets == before.ledger.tickets + tickets
@@ -150,8 +157,8 @@ pub fn Session.run(edit self, command: Command) -> Answer fails Refusal uses not
 
   // The end accounts for all of the cloth, and the next roll inherits nothing.
   claim if command is :end(length)
-      and old @running is some(before)
-      and length >= max(before.traveled, old @resumed_at - before.machine.lead) {
+      and old @stage is :running(Running { roll: before, resumed_at })
+      and length >= max(before.traveled, resumed_at - before.machine.lead) {
     succeeds
       and result is :closed(closing, _)
       and identical(self, Session {})
@@ -162,7 +169,7 @@ pub fn Session.run(edit self, command: Command) -> Answer fails Refusal uses not
 
   // The roll that's handed back to be kept has every ticket that was sent.
   claim if succeeds and result is :closed(closing, ended) {
-    old @running is some(before)
+    old @stage is :running(Running { roll: before, .. })
       and command == :end(ended.traveled)
       and ended.has_ended
       and ended.ledger.flaws == before.ledger.flaws
@@ -176,22 +183,24 @@ pub fn Session.run(edit self, command: Command) -> Answer fails Refusal uses not
 
   // Every ticket that's sent is right for the roll's grades, and for all of its flaws so far.
   claim if succeeds and result is :cuts(tickets) | :regrades(tickets) {
-    @running is some(roll)
+    @stage is :running(Running { roll, .. })
       and every ticket in tickets { is_right(ticket, roll.ledger.grades, roll.ledger.flaws) }
   }
 
-  claim if succeeds and result is :closed(closing, _) and old @running is some(roll) {
+  claim if succeeds
+      and result is :closed(closing, _)
+      and old @stage is :running(Running { roll, .. }) {
     every ticket in closing.tickets() { is_right(ticket, roll.ledger.grades, roll.ledger.flaws) }
   }
 
   // Only its end stops a roll, and until then it keeps its flaws and its cuts, and never moves
   // back.
-  claim if old @running is some(before) and command is not :end(_) {
-    @running is some(after)
+  claim if old @stage is :running(Running { roll: before, resumed_at }) and command is not :end(_) {
+    @stage is :running(Running { roll: after, resumed_at: still_at })
       and follows(before.ledger, after.ledger)
       and after.machine == before.machine
       and after.traveled >= before.traveled
-      and @resumed_at == old @resumed_at
+      and still_at == resumed_at
   }
 
   match command {
@@ -204,52 +213,63 @@ pub fn Session.run(edit self, command: Command) -> Answer fails Refusal uses not
 }
 
 fn Session.add_grade(edit self, line: GradeLine) -> Answer {
-  if @running is not none { fail Refusal.roll_running }
-  if replace(edit @are_grades_closed, false) { @next_grades.clear() }
-  if @next_grades.size >= max_grades { fail Refusal.too_many_grades }
+  if @stage is :refused(_) { @stage = :gathering([]) }
+  :gathering(grades) = edit @stage else fail Refusal.roll_running
+  if grades.size >= max_grades { fail Refusal.too_many_grades }
   GradeLine { name, shortest, longest, max_points, .. } = line
-  price = line.price else default_price(@next_grades, name)
-  @next_grades.push(Grade { name, shortest, longest, max_points, price })
+  price = line.price else default_price(grades, name)
+  grades.push(Grade { name, shortest, longest, max_points, price })
   :done
 }
 
+// Runs `start`, which starts a roll but may refuse it at any point, as a named one may be. The
+// grades then stay for another try, and no `grade` line joins them.
+pub fn Session.try_roll(edit self, start: fn(edit Session) -> Answer fails Refusal) -> Answer
+    fails Refusal {
+  grades = copy @grades()
+  start(edit self) catch refusal {
+    if not grades.is_empty() { @stage = :refused(grades) }
+    fail refusal
+  }
+}
+
 fn Session.start_roll(edit self, machine: Machine) -> Answer {
-  if @running is not none { fail Refusal.roll_running }
-  if @next_grades.is_empty() { fail Refusal.no_grades }
-  @running = Roll(machine, replace(edit @next_grades, []))
-  @are_grades_closed = false
+  if @has_roll() { fail Refusal.roll_running }
+  if @grades().is_empty() { fail Refusal.no_grades }
+  @stage = :running(Running { roll: Roll(machine, copy @grades()) })
   :done
 }
 
 fn Session.change_flaws(edit self, change: FlawChange) -> Answer {
-  edit roll = @running else fail Refusal.no_roll
-  flaws = roll.ledger.flaws
+  :running(running) = edit @stage else fail Refusal.no_roll
+  flaws = running.roll.ledger.flaws
   match change {
     :add(_) if flaws.size >= max_flaws => fail Refusal.too_many_flaws
     :extend(number, _) | :rescore(number, _) if number > flaws.size => fail Refusal.no_flaw
     :extend(number, to) if to < flaws[number - 1].to => fail Refusal.moved_back
-    else => :regrades(roll.change_flaws(change))
+    else => :regrades(running.roll.change_flaws(change))
   }
 }
 
 fn Session.advance(edit self, traveled: Position) -> Answer {
-  edit roll = @running else fail Refusal.no_roll
-  if is_behind(roll, @resumed_at, traveled) { fail Refusal.moved_back }
-  :cuts(roll.advance(traveled))
+  :running(running) = edit @stage else fail Refusal.no_roll
+  if running.is_past(traveled) { fail Refusal.moved_back }
+  :cuts(running.roll.advance(traveled))
 }
 
 fn Session.finish(edit self, length: Position) -> Answer {
-  edit roll = @running else fail Refusal.no_roll
-  if is_behind(roll, @resumed_at, length) { fail Refusal.moved_back }
+  :running(running) = @stage else fail Refusal.no_roll
+  if running.is_past(length) { fail Refusal.moved_back }
+  :running(last) = replace(edit @stage, :gathering([])) else panic("a roll was just running")
+  var roll = take last.roll
   closing = roll.finish(length)
-  @resumed_at = 0
-  :closed(closing, @running.take() else panic("the roll was just finished"))
+  :closed(closing, roll)
 }
 
 // A report that's repeated after a resume may trail the cloth, but only by the lead that its cuts
 // have to spare.
-fn is_behind(roll: Roll, resumed_at: Position, traveled: Position) -> Bool {
-  traveled < roll.traveled or traveled + roll.machine.lead < resumed_at
+fn Running.is_past(self, traveled: Position) -> Bool {
+  traveled < @roll.traveled or traveled + @roll.machine.lead < @resumed_at
 }
 
 // Every ticket has a cut, except the one that ends with the roll.
@@ -310,12 +330,11 @@ pub fn Session.resume(edit self, take roll: Roll, standing: Standing) -> Resumpt
 
   // The roll goes on just as it was kept, and no grades are left for a next one.
   claim if succeeds {
-    @next_grades.is_empty()
-      and if (old roll).has_ended {
-        @running is none
-      } else {
-        @running == old roll and @resumed_at == standing.distance
-      }
+    if (old roll).has_ended {
+      identical(self, Session {})
+    } else {
+      @stage is :running(after) and after.roll == old roll and after.resumed_at == standing.distance
+    }
   }
 
   tickets = roll.ledger.tickets
@@ -336,10 +355,10 @@ pub fn Session.resume(edit self, take roll: Roll, standing: Standing) -> Resumpt
     totals: roll.totals(),
   }
 
-  self = if roll.has_ended {
-    Session {}
+  @stage = if roll.has_ended {
+    :gathering([])
   } else {
-    Session { running: roll, resumed_at: standing.distance }
+    :running(Running { roll, resumed_at: standing.distance })
   }
 
   resumption
