@@ -1,7 +1,7 @@
 // Runs one connection's requests against its session and the shelf of named rolls.
 import server/slots
+import ./holds { Hold, Holds }
 import ./protocol { Answer, Command, Listing, Refusal, Request, Standing }
-import ./register { Hold, Register }
 import ./roll { Machine }
 import ./session { Session }
 import ./shelf { Shelf }
@@ -134,7 +134,7 @@ fn Desk.list(self, name: Str) -> Answer fails Refusal {
 fn Desk.forget(self, name: Str) -> Answer fails Refusal {
   shelf = @shelf else fail Refusal.not_saving
   in_turn(name, () => {
-    if Register.is_held(name) { fail Refusal.roll_running }
+    if Holds.is_held(name) { fail Refusal.roll_running }
     shelf.remove(name)
     :done
   })

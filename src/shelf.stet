@@ -5,13 +5,27 @@ import file_changes
 import io
 import ./protocol { Refusal }
 import ./record { decode_roll, encode_roll }
-import ./register { Register }
 import ./roll { Roll }
 
 const max_rolls = 10_000
 const suffix = ".roll"
 
 pub type Shelf { folder: io.Folder, lock: io.Lock }
+
+// The folder's rolls, so that a new one is held to the limit without listing them. A file counts
+// from before its first save, so that two new rolls can't both take the last place.
+shared port RollFiles = FileSet { note, count }
+default RollFiles = FileSet {}
+
+type FileSet { files: Set<Text> = Set() }
+
+fn FileSet.note(edit self, file: Str, is_kept: Bool) {
+  claim never panics  // A panic here would end the server.
+
+  if is_kept { @files.add(file) } else { @files.swap_remove(file) }
+}
+
+fn FileSet.count(self) -> Int { @files.size }
 
 // Fails if the folder is unusable, or another server has it.
 pub fn Shelf.open(path: Path) -> Shelf fails io.Error {
@@ -24,7 +38,7 @@ pub fn Shelf.open(path: Path) -> Shelf fails io.Error {
   folder.remove(".probe")
 
   for file in folder.list_names() {
-    if file.ends_with(suffix) { Register.note_file(file, true) }
+    if file.ends_with(suffix) { RollFiles.note(file, true) }
   }
 
   Shelf { folder, lock }
@@ -47,8 +61,8 @@ pub fn Shelf.save(self, name: Str, roll: Roll) fails Refusal {
 
 pub fn Shelf.add(self, name: Str, roll: Roll) fails Refusal {
   if @look_for(name) { fail Refusal.name_taken }
-  if Register.file_count() >= max_rolls { fail Refusal.too_many_rolls }
-  Register.note_file(file_of(name), true)
+  if RollFiles.count() >= max_rolls { fail Refusal.too_many_rolls }
+  RollFiles.note(file_of(name), true)
   @save(name, roll) catch refusal {
     _ = @look_for(name)
     fail refusal
@@ -63,13 +77,13 @@ pub fn Shelf.remove(self, name: Str) fails Refusal {
     fail refusal
   }
 
-  Register.note_file(file_of(name), false)
+  RollFiles.note(file_of(name), false)
 }
 
 // Returns whether the roll is kept, and corrects the count, which a failure leaves in doubt.
 fn Shelf.look_for(self, name: Str) -> Bool fails Refusal {
   is_kept = @folder.exists(file_of(name)) catch e { fail not_saved(e) }
-  Register.note_file(file_of(name), is_kept)
+  RollFiles.note(file_of(name), is_kept)
   @settle()
   is_kept
 }
