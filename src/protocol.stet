@@ -1,5 +1,5 @@
 // The lines that a table sends and receives. README.md describes each one.
-import ./cloth { Flaw, FlawChange, FlawNumber, Length, Points, Position }
+import ./cloth { Flaw, FlawChange, FlawNumber, Length, Points, Position, max_roll_length }
 import ./grades { Price }
 import ./ledger { Ticket, Totals }
 import ./lines {
@@ -10,7 +10,7 @@ import ./roll { Closing, Machine, Roll, Span }
 
 pub const max_line_size = 256
 
-// With the roll's length, this limits how many tickets a connection can make the server keep.
+// The least that a grade's SHORTEST may be. Waste has no such limit, and a strip can be 1 cm.
 const shortest_piece = 50
 const max_name_size = 32
 const waste_name = "waste"
@@ -41,7 +41,8 @@ pub type Request =
 // How far a table had got: it has the first `tickets` tickets, and its cloth stands at `distance`.
 pub data Standing { tickets: TicketCount, distance: Position }
 
-type TicketCount = Int where 0 <= it <= 500_000
+// A roll can have a ticket for every centimeter.
+type TicketCount = Int where 0 <= it <= max_roll_length
 
 pub type Answer =
   | done

@@ -12,6 +12,9 @@ pub const options: listener.Options = listener.Options {
   idle_timeout: 1h,  // A line may stand still for a while, and closing would lose its roll.
   read_timeout: 60s,
   files_per_connection: 0,
+
+  // This isn't a limit, but what the listener plans for when it works out how many tables fit. It
+  // covers 5 km of the shortest pieces with the most flaws. Only thin strips make a roll need more.
   memory_per_connection: 8 << 20,
 
   // Any roll may have a ticket for every centimeter, and one answer may hold them all.
