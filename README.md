@@ -5,7 +5,7 @@ A TCP server that reads flaws from moving wool cloth, and returns cut positions 
     stet build
     tmp/main --listen 127.0.0.1:9000 --data data
 
-Each connection is one table. There's no sign-in, so listen only where the mill's machines can reach it: any connection can take over or forget a named roll.
+Each connection is one table. There's no sign-in, so listen only where the mill's machines can reach it.
 
 `--data FOLDER` is where named rolls are kept, and is made if needed. If it's unusable, or another server has it, the exit code is 1. Without the option, only rolls with no name can be run.
 
@@ -30,9 +30,9 @@ The first two flaws are kept. The third would cost the piece its grade, so the p
     total 9470 30
 
 ## Bets on unseen cloth
-The server may scrap a flawed start to reach a better grade, or pass up a finished piece to reach a longer, dearer one. That pays on good rolls, and it has one limit: **it doesn't bet straight after waste.** When the roll's last ticket is waste, as it stands after any regrade, the next stretch becomes a piece if any piece that starts there would meet a grade. It may wait for a longer or dearer grade, but it never lets its last piece go by.
+The server may scrap a flawed start to reach a better grade, or pass up a finished piece to reach a longer, dearer one. That pays on good rolls. To limit what it loses on poor ones, **it doesn't bet straight after waste.** When the roll's last ticket is waste, as it stands after any regrade, the next stretch becomes a piece if any piece that starts there would meet a grade. It may wait for a longer or dearer grade, but it never lets its last piece go by.
 
-A roll's first stretch, and one that follows a piece, may bet. So single bets can still be lost, and **a spoiled stretch stays one bet, however long it runs.** The server can keep putting off its cut, to start a better grade after the latest flaw. With `grade A 3000 6000 0 100`, `grade B 3000 6000 40 30`, `roll 500 50 200`, a hole at 10 m and a 1-point mark every 2 m, a 300 m roll is one strip of waste, though most of it would sell as B. It takes a cheap grade, and flaws so close that a new one is always in sight.
+A roll's first stretch, and one that follows a piece, may bet. So a bet can still be lost, and [Limits](#limits) says what that can cost.
 
 ## The protocol
 Lines are UTF-8 words, and end in LF or CR LF. Numbers are whole. Lengths are in centimeters, and positions count from the start of the roll.
@@ -67,16 +67,10 @@ After a refused `roll`, whatever the reason, the first `grade` line starts a new
 
 A `cut` and its `ticket` are sent together. The table should act on a cut only once it has both, so that a lost connection leaves no piece without a ticket. It should also stop the cloth before it has moved LEAD past a report that's still unanswered, since the answer may hold a cut there.
 
-A roll can be 5 km long, with 16 grade lines, 20,000 flaws and a gap of 50 m. A flaw's NUMBER runs from 1 to 20,000, and an `extend` or `rescore` isn't another flaw. A grade's shortest piece is at least 50 cm, and its name has at most 32 bytes. Points and prices go up to 1,000,000, and a line up to 256 bytes. A report takes about 20 µs with a 5 m gap and three grades, and 1 to 3 ms at those limits.
-
-There's no limit on tickets, with or without `--data`. A roll with one for every centimeter takes about 150 MB, and a connection may use 256 MB.
-
 ## Named rolls
-A named roll outlives its connection and the server. A line that changes it is saved whole or not at all, and is answered only once it's on disk. If saving fails, the answer is `bye not_saved`. A roll's name is formed like a grade's, and 10,000 rolls can be kept.
+A named roll outlives its connection and the server. A line that changes it is saved whole or not at all, and is answered only once it's on disk. If saving fails, the answer is `bye not_saved`. A roll's name is formed like a grade's.
 
-A roll can be resumed after `bye too_many_flaws`, with one limit: **no ticket counts the flaw that was turned away,** so a piece that holds it may have too good a grade. The table has to leave it out, since it closes the connection each time.
-
-The server can't tell tables apart, so **a table sends nothing after a named `roll` until it's answered, and resumes only a roll for which it got `ok`.** A report that it holds back meanwhile counts as unanswered, so it stops the cloth as above. If a break comes first, it sends the grades and the `roll` again on a new connection, and on `name_taken` picks another name. That has one limit: **it can leave an empty roll behind, for the office to forget.**
+The server can't tell tables apart, so **a table sends nothing after a named `roll` until it's answered, and resumes only a roll for which it got `ok`.** A report that it holds back meanwhile counts as unanswered, so it stops the cloth as above. If a break comes first, it sends the grades and the `roll` again on a new connection, and on `name_taken` picks another name.
 
 The office should forget a roll, even an empty or ended one, only once no table will resume it. Otherwise another table could take the name, and that `resume` would get the other table's roll.
 
@@ -93,23 +87,42 @@ The table then repeats its unanswered lines, leaving out the flaws and reports t
 
 A `resume` is refused with the first that fits of `not_saving`, `roll_running` if this connection has a roll, `unknown_roll`, `no_ticket` if the roll has fewer than TICKETS, `moved_back` if DISTANCE is below LAST, and `too_late` if a cut to be sent again is below DISTANCE − GAP. Otherwise it drops any grades given for a next roll. Unless the roll has ended, it now belongs to this connection, and any other that had it is left with no roll. An `at` or `end` that's more than LEAD below DISTANCE then gets `moved_back`.
 
-Each roll is one file, which every line replaces, with two syncs of the disk. So LEAD has to cover those too. These times are from a disk that syncs in under 0.1 ms.
-
-| Roll | A report | `resume` or `tickets` |
-|-|-|-|
-| 5 km, a 5 m gap and three grades | 0.3 to 0.4 ms, whether 1 roll is kept or 10,000 | under 1 ms |
-| 5 km, a 50 m gap, 16 grades, 20,000 flaws and 10,000 tickets (230 KB) | 2 ms | 0.4 s |
-| 20,000 flaws and a ticket for every centimeter | 20 ms | 9 s, and 150 MB |
-
-Other tables go on while a roll is loaded.
-
-## When a roll no longer matches its cloth
-A `resume` gets `too_late` once a cut that the table never heard of has passed the knife. And after a distance that's too large, such as `at 40000` for `at 400`, every true one gets `moved_back`. There's one way on for both:
+## Starting again from the last cut
+A table can't go on with its roll in three cases. A roll with no name is lost with its connection. A `resume` gets `too_late` once a cut that the table never heard of has passed the knife. And after a distance that's too large, such as `at 40000` for `at 400`, every true one gets `moved_back`. The way on is the same for all three:
 1. Open a new connection, give the grades again and start a new roll, under another name if it had one.
 2. Measure it from the last cut that was really made, or from the cloth's start if there was none.
 3. Before the first `at`, send that cloth's flaws again, each as far as it's known and at its latest severity, and one that lies across the cut from position 0. They're numbered from 1 again.
 
-That has one limit: **the old roll's tickets beyond that cut are void,** though `tickets` lists them until the roll is forgotten.
+If only the connection was lost and the cloth hasn't moved, the table gets the cuts that it would have had. They may differ if the last ticket was waste, since the new roll's first stretch may bet.
+
+## Limits
+Cloth can be lost in these ways.
+- **Lost bets can scrap most of a nearly clean roll, when the top grade has one fixed length.** With `grade A 6000 6000 0`, `grade B 1500 2000 20`, `roll 500 50 200` and a 1-point mark every 50 m, 365 m of a 500 m roll become waste. Cutting every 20 m would sell all of it as B.
+- **A spoiled stretch stays one bet, however long it runs.** The server can keep putting off its cut, to start a better grade after the latest flaw. With `grade A 3000 6000 0 100`, `grade B 3000 6000 40 30`, `roll 500 50 200`, a hole at 10 m and a 1-point mark every 2 m, a 300 m roll is one strip of waste, though most of it would sell as B. It takes a cheap grade, and flaws so close that a new one is always in sight.
+- **One report that's later than the table's step can cost a whole piece.** A cut that was missed is never ordered late, and a piece that has grown too long for every grade is waste. With the example's grades and machine, on clean cloth, `at 6200` and then `at 6451` give `ticket 1 0 6001 waste 0`.
+
+A ticket can stay wrong in these ways.
+- **Nothing can be corrected after `end`, even on a named roll.** A `flaw`, `extend` or `rescore` then gets `no_roll`, also after a `resume`.
+- **No ticket counts a flaw that got `bye too_many_flaws`,** so a piece that holds it may have too good a grade. A named roll can still be resumed, but the table has to leave that flaw out, since it closes the connection each time.
+- **After a table starts again, the old roll's tickets beyond the last real cut are void,** though `tickets` lists them until the roll is forgotten. If the old roll had no name, its earlier tickets aren't sent again, and can no longer be corrected.
+
+Whoever sets up the server and the cutter should know these.
+- **There's no sign-in.** Any connection can take over a named roll, end it and forget it.
+- **A cut after a `resume` may be right at the knife.** So the cutter has to be able to cut standing cloth without its lead.
+- **A break just after a named `roll` can leave an empty roll behind,** for the office to forget.
+- **Many of the largest rolls at once could use up a small machine's memory.** The server lets tables in as if each needed 8 MB. But a roll with a ticket for every centimeter takes about 150 MB, and a connection may use 256 MB.
+
+A roll can be 5 km long, with 16 grade lines, 20,000 flaws and a gap of 50 m. A flaw's NUMBER runs from 1 to 20,000, and an `extend` or `rescore` isn't another flaw. A grade's shortest piece is at least 50 cm, but a strip of waste can be 1 cm, and there's no limit on tickets. Points and prices go up to 1,000,000, a name up to 32 bytes and a line up to 256. The folder can keep 10,000 rolls, whether or not they have ended.
+
+LEAD has to cover the network's delay and the time that an answer takes. On a roll with no name, a report takes about 20 µs with a 5 m gap and three grades, and 1 to 3 ms at the sizes above. A named roll is one file, which every line replaces, with two syncs of the disk. These times are from a disk that syncs in under 0.1 ms.
+
+| Named roll | A report | Loading it for `resume` or `tickets` |
+|-|-|-|
+| 5 km, a 5 m gap and three grades | 0.3 to 0.4 ms, whether 1 roll is kept or 10,000 | under 1 ms |
+| 5 km, a 50 m gap, 16 grades, 20,000 flaws and 10,000 tickets (230 KB) | 2 ms | 0.2 to 0.4 s |
+| 20,000 flaws and a ticket for every centimeter (2.6 MB) | 10 to 20 ms | 9 to 17 s |
+
+Other tables go on while a roll is loaded. Loading keeps a core busy, so it's slower on a busy machine: eight of the largest loads at once took up to 30 s on four cores.
 
 ## What's proved
 These hold for every sequence of commands. The knife's place is taken from the report that's being answered, even if the cloth has moved on since.
