@@ -1,16 +1,20 @@
 # Where to Cut the Cloth
 
-A TCP server that reads flaws from moving wool cloth, and returns cut positions and grades before each spot passes the knife. Looking only at the cloth between the inspection table and the knife, it keeps a flaw, ends a piece early or cuts out a strip, whichever loses least on that cloth, within a limit on bets.
+This is a TCP server that tells a wool mill's cutter where to cut.
+
+At the mill, cloth passes an inspection table some meters before it reaches the knife. The table tells the server which grades of piece can be sold, how far the cloth has moved and where its flaws are. Looking only at the cloth between the table and the knife, the server keeps a flaw, ends a piece early or cuts out a strip, whichever loses least. It orders each cut before that spot passes the knife, and sends a ticket that gives the piece's grade or marks it as waste.
+
+## Running a roll
+Build the server and start it:
 
     stet build
     tmp/main --listen 127.0.0.1:9000 --data data
 
 Each connection is one table. There's no sign-in, so listen only where the mill's machines can reach it.
 
-`--data FOLDER` is where named rolls are kept, and is made if needed. If it's unusable, or another server has it, the exit code is 1. Without the option, only rolls with no name can be run.
+A roll that's given a name is saved, so that its table can go on after a break and the mill's office can list its tickets. `--data FOLDER` is where such rolls are kept, and is made if needed. If it's unusable, or another server has it, the exit code is 1. Without the option, only rolls with no name can be run.
 
-## A roll
-Try this from bash, while the server runs:
+While the server runs, paste this into bash in another terminal. It gives two grades, starts a roll with the knife 5 m from the table, and reports four flaws in 95 m of cloth. Grade A is for pieces of 30 to 60 m with at most 8 penalty points.
 
     exec 3<>/dev/tcp/127.0.0.1/9000
     printf '%s\n' 'grade A 3000 6000 8' 'grade B 1500 6000 20' 'roll 500 50 200' \
@@ -18,7 +22,7 @@ Try this from bash, while the server runs:
       'flaw 7500 30 99' 'at 7800' 'end 9500' >&3
     sed '/^ok/d; /^total/q' <&3
 
-The first two flaws are kept. The third would cost the piece its grade, so the piece ends early. The fourth is a hole, and is cut out. (A real table would report its distance every 200 cm or less.)
+It prints the server's answers, without the `ok` that ends each one:
 
     cut 4100
     ticket 1 0 4100 A 8
@@ -28,6 +32,8 @@ The first two flaws are kept. The third would cost the piece its grade, so the p
     ticket 3 7500 7530 waste 99
     ticket 4 7530 9500 B 0
     total 9470 30
+
+The first two flaws are kept. The third would cost the piece its grade, so the piece ends early. The fourth is a hole, and is cut out. (A real table would report its distance every 200 cm or less.)
 
 ## Bets on unseen cloth
 The server may scrap a flawed start to reach a better grade, or pass up a finished piece to reach a longer, dearer one. That pays on good rolls. To limit what it loses on poor ones, **it doesn't bet straight after waste.** When the roll's last ticket is waste, as it stands after any regrade, the next stretch becomes a piece if any piece that starts there would meet a grade. It may wait for a longer or dearer grade, but it never lets its last piece go by.
@@ -125,54 +131,39 @@ LEAD has to cover the network's delay and the time that an answer takes. On a ro
 Other tables go on while a roll is loaded. Loading keeps a core busy, so it's slower on a busy machine: eight of the largest loads at once took up to 30 s on four cores.
 
 ## What's proved
-These hold for every sequence of commands. The knife's place is taken from the report that's being answered, even if the cloth has moved on since.
-- Every cut is at least LEAD from the knife when it's first ordered, and in cloth that the table has seen. No cut is later moved or taken back.
-- At each report, every cut that the planner wants is either ordered, or can still be made a whole STEP later. At `end` they're all ordered. That it wants the right ones is only tested, so no proof limits the waste.
-- A roll's tickets cover it from start to end with no gap or overlap. `total` gives the length of those with a grade and then of the waste, and the two add up to the roll's length.
-- Every ticket has the points of all the accepted flaws that touch it, each counted once at its latest severity. That holds however often or late a flaw is extended or rescored. A flaw that was refused or turned away counts nowhere.
-- With those points, a ticket never has a grade whose length or flaw limits it breaks. It has the dearest grade that it meets, and is waste only if it meets none.
-- An `extend` changes just that flaw's end, and a `rescore` just its severity. No other command changes a flaw.
-- No ticket changes without a `regrade`. A late flaw gets one for each ticket that it touches, and an `extend` for each that it newly touches. A `rescore` gets one for each that the flaw touches, unless the severity is the same. They come in order, and there are no others.
-- A grade has the price that the table gave, or else the default in NOTES.md. A new name's default is never above the price of an earlier grade.
-- A command is refused only when it's out of turn, names a flaw that the roll doesn't have, goes back or is over a quota, and with the reason that fits. It then changes nothing. A new roll inherits nothing from the last.
-- After a refused `roll`, the next `grade` starts a new list, whatever the reason and whatever lines come between. Only that list counts for the roll, its default prices and the 16 lines. A connection that has no named roll keeps its grades through any refusal, and a named roll starts with just those.
+The three rules of the brief, SPEC.md, are proved for every sequence of commands.
+1. **A cut is never ordered at a point that has already passed the knife.** It's at least LEAD from the knife, going by the report that's being answered, and in cloth that the table has seen. After a `resume`, no cut that's ordered or sent again has passed the knife by that line's distance either, though it may be right at it.
+2. **Pieces and waste add up to the roll's length, to the centimeter.** The tickets cover the roll with no gap or overlap, and `total` gives the length of those with a grade and of the rest.
+3. **No piece gets a grade whose length or flaw limits it breaks.** Its ticket counts every accepted flaw that touches it once, at its latest severity, however late the flaw was reported, extended or rescored. It has the dearest grade that it meets, and is waste only if it meets none.
 
-These hold for a named roll.
-- While a connection has the roll, a `flaw`, `extend`, `rescore`, `at` or `end` isn't accepted until the roll, as that line left it, has been saved to disk.
-- What's saved reads back as a roll with the same machine, grades, flaws, distance and cuts. It keeps which tickets have had a `regrade`, and whether the roll has ended.
-- After a `resume`, no cut is sent again or newly ordered at a point that has passed the knife, going by the reports and that `resume`. Either kind may be closer than LEAD to where the knife now stands, or right at it.
-- The answer to a `resume` has the roll's count of flaws and its last report, a `regrade` for just those of the table's tickets that have ever had one, every later ticket, and the total if the roll has ended.
-- A `resume` is refused as `no_ticket`, `moved_back` or `too_late` just when that fits, and then changes nothing. Otherwise the roll goes on as it was loaded, unless it has ended.
-
-These hold for every line that a connection reads.
-- It's read as the request whose words and numbers it has. If it spells none, it gets `bye bad_line`, and no line makes the parser panic.
-- It's run once, unless it gets `bye not_saved` first. Its reply has just the cuts, tickets, regrades and totals of its answer, in order.
-- Its reply is sent and flushed before the next line is read, and no line is skipped. No line is read after `bye bad_line`, `bye too_many_flaws` or `bye not_saved`.
-- Without `--data`, a `roll` with a name, `resume`, `tickets` and `forget` get `not_saving`.
+These are proved too.
+- **Cuts.** No cut is moved or taken back. At each report, every cut that the planner wants is either ordered, or can still be made a whole STEP later. At `end` they're all ordered.
+- **Corrections.** An `extend` changes just one flaw's end, a `rescore` just its severity, and no other command changes a flaw. A ticket gets a `regrade` just when a flaw newly touches it or one of its flaws gets another severity, and it never changes without one.
+- **Grades.** A roll has the grades and prices that were given for it, or the default prices in NOTES.md, and inherits nothing from the last roll. After a refused `roll` its grades stay for another try, and the next `grade` starts a new list.
+- **Refusals.** A command for a table's own roll is refused only when it's out of turn, names a flaw that the roll doesn't have, goes back or is over a quota. It gets the reason that fits, and changes nothing. Without `--data`, a named `roll`, `resume`, `tickets` and `forget` get `not_saving`.
+- **Saving.** While a connection has a named roll, a command isn't accepted until the roll, as that command left it, is on disk. What's saved reads back with the same machine, grades, flaws, distance and cuts. It keeps which tickets have had a `regrade`, and whether the roll has ended.
+- **Resuming.** A `resume` is refused as `no_ticket`, `moved_back` or `too_late` just when that fits the roll that was loaded, and then changes nothing. Otherwise its answer has the four parts that are listed under [Named rolls](#named-rolls), and the roll goes on as it was loaded, unless it has ended.
+- **Lines.** A line is read as the request that it spells, or else gets `bye bad_line`, and none makes the parser panic. It's run once, unless it gets `bye not_saved` first. Its reply has just the lines of its answer, in order, and is sent before the next line is read. No line is skipped, and none is read after a line has got `bye`.
 
 The proofs leave three gaps.
-- **Those four lines for named rolls are proved only in parts.** It's only tested that each acts on the right roll, with the numbers that were read, and that its answer is passed back unchanged.
-- **A reply may be slow.** Nothing is proved about how long it takes to work out or to arrive, so LEAD has to cover that.
-- **A reply may never come.** A panic outside the parser, or running out of memory, closes the connection with no `bye`, and a roll with no name is then lost.
+- A named `roll`, `resume`, `tickets` and `forget` are proved only in parts. It's only tested that each acts on the right roll, with the numbers that were read, and that its answer is passed back unchanged.
+- Nothing is proved about how long a reply takes to work out or to arrive.
+- A reply may never come. The planner's indexes and sums, and the sum of a ticket's points, are only checked as the program runs. A panic there or elsewhere outside the parser, or running out of a connection's memory, closes that connection with no `bye`. A roll with no name is then lost.
 
 ## What's only tested
-- That the cuts are good ones. The planner matches a search of all possible plans on small cases, and so do the cuts that are ordered along 200 small flawed rolls. On made-up rolls with the example's grades, a flaw every 8 m and 5 m in sight, it earns 92% of what knowing the whole roll would, and about 40% more than cutting every 30 m. With other grades on poor cloth, lost bets can make it earn less than fixed cuts.
-- The limit on bets. On 3,000 flawed rolls from tables that keep their step and report on time, waste never followed waste where a piece could have started. On 1,500 more, a piece that could still be cut wasn't lost after a regrade to waste.
-- That cloth isn't scrapped strip after strip. On 1,500 rolls where a grade at two thirds of the top price or more takes any flaws, no run of waste was longer than the gap, except near the roll's end.
-- That a table which keeps its step and reports its flaws on time loses no piece to a missed cut. On 1,500 flawed rolls, cloth that had met a grade became waste only where it could still have grown into a longer, dearer grade.
-- That a flaw which is extended on time gets the same cuts as one that's sent whole, and no regrade, on 300 rolls.
-- That a flaw which is rescored before a report covers its start gets the same cuts, tickets and total as one that's sent with that severity, on 300 rolls.
-- That a connection keeps its roll from one line to the next, and that the first of two grades with the same price wins. An audit checks 500 random rolls from their lines alone, with their prices, refusals and regrades.
-- That tables don't disturb each other, though the compiler does check that running a command reaches nothing outside its session.
-- That a table which resumes ends with the same cuts, tickets and total as one with no break. That's on 200 rolls with late flaws and rescores, lost lines and answers, kills and power cuts, and on one with a simulated fault at each step of its saves.
-- That a table which follows this page never goes on with another table's roll. That's on 100 draws of three tables that want one name, with lost answers, kills, power cuts and an office that forgets rolls. The server can't check it.
-- That a ticket which was sent, or listed, outlasts those faults, and that a forgotten roll stays gone.
-- Which connection has a named roll, also when two act at once. Also saving a new roll, loading the right one, the other refusals for named rolls, what `tickets` lists, odd names, damaged files and the folder's lock.
-- Going on with a new roll after `too_late`, a distance that's too large or an unnamed roll's lost connection. Also the limits on a line's size and on positions, points and flaw numbers, timeouts, a full server and shutdown.
-- That a roll with a ticket for every centimeter gets its answers within a connection's memory, with or without `--data`. slow/many_tickets.stet, which is run by hand, also takes rolls of 125,000 and 339,551 tickets through the built server.
-- On real sockets: that a cut doesn't wait for a backlog of lines, the longest roll, an extension and a rescore across 10,000 tickets, and the largest numbers. On a real disk: the largest named rolls, resuming after `bye too_many_flaws`, and that a report takes less than three times as long among 10,000 rolls as alone.
-
-The planner's indexes and sums, and the sum of a ticket's points, are checked as the program runs. A failure would close only that table's connection.
+The three rules are proved of each command. That a connection carries its roll from one line to the next is only tested, by an audit that checks those rules on 500 random rolls from their lines alone. These are only tested too.
+- **The cuts are good ones.** No proof limits the waste. The planner matches a search of all possible plans on small rolls. On made-up rolls with the example's grades, a flaw every 8 m and 5 m in sight, it earns 92% of what knowing the whole roll would, and about 40% more than cutting every 30 m. With other grades it can earn less than fixed cuts.
+- **The limit on bets holds, and no piece is lost to a missed cut,** if the table keeps its step and reports its flaws on time. That's tried on thousands of small flawed rolls.
+- **A flaw that's extended or rescored on time** gets the same answers as one that was sent that way at first.
+- **A table that resumes ends with the same cuts, tickets and total as one with no break,** and one that follows this page never goes on with another table's roll. That's tried with lost answers, kills and power cuts.
+- **A named roll's tickets outlast kills, power cuts and disk faults** once they've been sent or listed, and a forgotten roll stays gone.
+- **Tables don't disturb each other,** and only one connection has a named roll, also when two act at once.
+- **The largest rolls get their answers** within a connection's memory, and a cut doesn't wait for a backlog of lines. Scripts try the largest sizes on real sockets and a real disk.
+- **The rest of this page is true,** including the other refusals for named rolls, what `tickets` lists, starting again, the limits on a line's size and numbers, timeouts and shutdown. The times and amounts of memory, and the 500 m roll under Limits, were measured by hand.
 
 ## The code
-In src/, talk.stet serves a connection, protocol.stet reads and writes its lines, and session.stet runs its commands. desk.stet passes each line to the session, and adds what named rolls need: shelf.stet keeps their files, record.stet says what a file holds, and register.stet which connection has each. planner.stet proposes cuts, roll.stet orders them when they're due, and ledger.stet issues the tickets, with grades.stet and cloth.stet. lines.stet says what each line means, for the claims alone.
+In src/, talk.stet serves a connection, protocol.stet reads and writes its lines, and session.stet runs its commands. planner.stet proposes cuts, roll.stet orders them when they're due, and ledger.stet issues the tickets, with grades.stet and cloth.stet.
+
+desk.stet passes each line to the session, and adds what named rolls need. shelf.stet keeps and counts their files, record.stet says what a file holds, and holds.stet says which connection has each roll.
+
+Two files are for the claims alone: lines.stet says what each line means, and session_rules.stet what each command has to do. NOTES.md has the rules that must always hold, and AGENTS.md says where each subject is tested.
