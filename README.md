@@ -132,7 +132,7 @@ Other tables go on while a roll is loaded. Loading keeps a core busy, so it's sl
 
 ## What's proved
 The three rules of the brief, SPEC.md, are proved for every sequence of commands.
-1. **A cut is never ordered at a point that has already passed the knife.** It's at least LEAD from the knife, going by the report that's being answered, and in cloth that the table has seen. After a `resume`, no cut that's ordered or sent again has passed the knife by that line's distance either, though it may be right at it.
+1. **A cut is never ordered at a point that has already passed the knife.** When it's first ordered, it's at least LEAD from the knife, going by the report that's being answered, and in cloth that the table has seen. After a `resume`, no cut that's ordered or sent again has passed the knife by that line's distance either, though it may be right at it.
 2. **Pieces and waste add up to the roll's length, to the centimeter.** The tickets cover the roll with no gap or overlap, and `total` gives the length of those with a grade and of the rest.
 3. **No piece gets a grade whose length or flaw limits it breaks.** Its ticket counts every accepted flaw that touches it once, at its latest severity, however late the flaw was reported, extended or rescored. It has the dearest grade that it meets, and is waste only if it meets none.
 
@@ -143,7 +143,7 @@ These are proved too.
 - **Refusals.** A command for a table's own roll is refused only when it's out of turn, names a flaw that the roll doesn't have, goes back or is over a quota. It gets the reason that fits, and changes nothing. Without `--data`, a named `roll`, `resume`, `tickets` and `forget` get `not_saving`.
 - **Saving.** While a connection has a named roll, a command isn't accepted until the roll, as that command left it, is on disk. What's saved reads back with the same machine, grades, flaws, distance and cuts. It keeps which tickets have had a `regrade`, and whether the roll has ended.
 - **Resuming.** A `resume` is refused as `no_ticket`, `moved_back` or `too_late` just when that fits the roll that was loaded, and then changes nothing. Otherwise its answer has the four parts that are listed under [Named rolls](#named-rolls), and the roll goes on as it was loaded, unless it has ended.
-- **Lines.** A line is read as the request that it spells, or else gets `bye bad_line`, and none makes the parser panic. It's run once, unless it gets `bye not_saved` first. Its reply has just the lines of its answer, in order, and is sent before the next line is read. No line is skipped, and none is read after a line has got `bye`.
+- **Lines.** A line that fits the size limit is read as the request that it spells, or else gets `bye bad_line`, and none makes the parser panic. It's run once, unless it gets `bye not_saved` first. Its reply has just the lines of its answer, in order, and is sent before the next line is read. No line is skipped, and none is read after a line has got `bye`.
 
 The proofs leave three gaps.
 - A named `roll`, `resume`, `tickets` and `forget` are proved only in parts. It's only tested that each acts on the right roll, with the numbers that were read, and that its answer is passed back unchanged.
@@ -159,7 +159,7 @@ The three rules are proved of each command. That a connection carries its roll f
 - **A named roll's tickets outlast kills, power cuts and disk faults** once they've been sent or listed, and a forgotten roll stays gone.
 - **Tables don't disturb each other,** and only one connection has a named roll, also when two act at once.
 - **The largest rolls get their answers** within a connection's memory, and a cut doesn't wait for a backlog of lines. Scripts try the largest sizes on real sockets and a real disk.
-- **The rest of this page is true,** including the other refusals for named rolls, what `tickets` lists, starting again, the limits on a line's size and numbers, timeouts and shutdown. The times and amounts of memory, and the 500 m roll under Limits, were measured by hand.
+- **The rest of the protocol works as described.** That includes which of two grades with the same price wins, the other refusals for named rolls, what `tickets` lists, starting again, the limits on a line's size and numbers, timeouts and shutdown. The times and amounts of memory, and the 500 m roll under Limits, were measured by hand.
 
 ## The code
 In src/, talk.stet serves a connection, protocol.stet reads and writes its lines, and session.stet runs its commands. planner.stet proposes cuts, roll.stet orders them when they're due, and ledger.stet issues the tickets, with grades.stet and cloth.stet.
