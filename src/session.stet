@@ -33,8 +33,7 @@ pub fn Session.roll(self) -> read Roll {
   running.roll
 }
 
-// The grades that a roll would have if it started now.
-pub fn Session.grades(self) -> [Grade] {
+fn Session.next_grades(self) -> [Grade] {
   if @stage is :gathering(grades) | :refused(grades) { grades } else { [] }
 }
 
@@ -90,7 +89,7 @@ fn Session.add_grade(edit self, line: GradeLine) -> Answer {
 // grades then stay for another try, and no `grade` line joins them.
 pub fn Session.try_roll(edit self, start: fn(edit Session) -> Answer fails Refusal) -> Answer
     fails Refusal {
-  grades = copy @grades()
+  grades = copy @next_grades()
   start(edit self) catch refusal {
     if not grades.is_empty() { @stage = :refused(grades) }
     fail refusal
@@ -99,8 +98,8 @@ pub fn Session.try_roll(edit self, start: fn(edit Session) -> Answer fails Refus
 
 fn Session.start_roll(edit self, machine: Machine) -> Answer {
   if @has_roll() { fail Refusal.roll_running }
-  if @grades().is_empty() { fail Refusal.no_grades }
-  @stage = :running(Running { roll: Roll(machine, copy @grades()) })
+  if @next_grades().is_empty() { fail Refusal.no_grades }
+  @stage = :running(Running { roll: Roll(machine, copy @next_grades()) })
   :done
 }
 

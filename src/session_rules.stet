@@ -2,6 +2,11 @@
 // side of a command.
 part of session
 
+// The grades that a roll would have if it started now.
+pub spec fn Session.grades(self) -> [Grade] {
+  if @stage is :refused(grades) { grades } else { @open_grades() }
+}
+
 // The grades that another `grade` line would join.
 pub spec fn Session.open_grades(self) -> [Grade] {
   if @stage is :gathering(grades) { grades } else { [] }
